@@ -1,5 +1,6 @@
 // These tests run the real main on a simulated network and clock, so a wait takes no time and a
 // race can be repeated.
+import tasks
 import server/scenarios { checkpoint, send_sigterm, wait, write_bytes }
 
 with scenarios
@@ -18,10 +19,49 @@ fn receive(connection: Str) -> Text { send(connection, "") }
 
 fn is_closed(connection: Str) -> Bool { write_bytes(connection, "", 1s).is_closed() }
 
+// The ids of the queue's entries, as in "e2 e1".
+fn queued_ids() -> Text {
+  rows = send("observer", "queue\n")
+  rows.lines().filter_map(row => row.split('\t').get(2)).join(" ")
+}
+
 test "a search lists the tracks that match" {
   with_server(() => {
     expect send("a", "search toner\r\n") == "track\tt2\t214\tPaper Jam\tToner Low\nok\n"
     expect send("a", "\nsearch polka\nping\n") == "ok\nok\n"
+  })
+}
+
+test "callers share one queue, which shows who added each entry" {
+  with_server(() => {
+    expect send("a", "name Ann\nadd t2\n") == "ok\nadded\te1\nok\n"
+    expect send("b", "name bob\nadd t56 1\n") == "ok\nadded\te2\nok\n"
+    expect send("c", "queue\n")
+      == "entry\t1\te2\tbob\tt56\t2\tFront Desk\tDoorbell\n"
+        + "entry\t2\te1\tann\tt2\t214\tPaper Jam\tToner Low\nok\n"
+    expect send("c", "move e1 1\n") == "ok\n"
+    expect queued_ids() == "e1 e2"
+    expect send("c", "remove e1\n") == "ok\n"
+    expect queued_ids() == "e2"
+    expect send("c", "clear\nqueue\n") == "ok\nok\n"
+  })
+}
+
+test "a refusal says why, and leaves the connection open" {
+  with_server(() => {
+    expect send("a", "add t1\n") == "error no-name: say who you are first, with name NAME\n"
+    expect send("a", "remove e1\n") == "error no-such-entry: that entry isn't in the queue\n"
+    expect send("a", "name ann\nadd t1 2\n")
+      == "ok\nerror no-such-position: that position is past the end of the queue\n"
+  })
+}
+
+test "of the callers who remove an entry at once, just one succeeds" {
+  with_server(() => {
+    _ = send("a", "name ann\nadd t1\nadd t2\n")
+    answers = simulate(only: [], () => tasks.map_index(3, i => send("caller-{i}", "remove e1\n")))
+    expect answers.count(answer => answer == "ok\n") == 1
+    expect queued_ids() == "e2"
   })
 }
 

@@ -1,12 +1,32 @@
 // The text that callers are sent. A reply is any number of rows, whose fields are separated by
 // tabs, and then a line that's `ok` or begins with `error`.
 import ./catalog { TrackId }
+import ./queue { Entry, Refusal }
 
 pub fn ok(rows: [Text] = []) -> Text { rows.map(row => "{row}\n").join("") + "ok\n" }
 
 pub fn error(code: Str, message: Str) -> Text { "error {code}: {message}\n" }
 
 pub fn tracks(ids: [TrackId]) -> Text { ok(ids.map(id => "track\t{track_fields(id)}")) }
+
+pub fn entries(queued: [Entry]) -> Text {
+  ok(List.filled_by(queued.size, i => "entry\t{i + 1}\t{entry_fields(queued[i])}"))
+}
+
+pub fn added(ids: [Int]) -> Text { ok(ids.map(id => "added\te{id}")) }
+
+pub fn refused(refusal: Refusal) -> Text { error(refusal.name.replace("_", "-"), explain(refusal)) }
+
+fn explain(refusal: Refusal) -> Text {
+  match refusal {
+    :no_name => "say who you are first, with name NAME"
+    :no_such_entry => "that entry isn't in the queue"
+    :no_such_position => "that position is past the end of the queue"
+    :queue_full => "the queue holds at most {queue.max_entries} entries"
+  }
+}
+
+fn entry_fields(entry: Entry) -> Text { "e{entry.id}\t{entry.owner}\t{track_fields(entry.track)}" }
 
 fn track_fields(id: TrackId) -> Text {
   track = catalog.track(id)

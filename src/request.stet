@@ -1,6 +1,11 @@
 // What a caller may send, and how a line is read as that.
+import unicode
+import ./catalog { TrackId }
+import ./queue { Edit, Person }
 
-pub type Request = ping | search(words: List<Text>)
+const max_name_size = 64
+
+pub type Request = ping | search(words: List<Text>) | name(Person) | show_queue | change(Edit)
 
 // A line that breaks the protocol. It ends the connection, so that the rest of a script that has
 // gone wrong isn't run.
@@ -9,6 +14,12 @@ pub data BadRequest { message: Text }
 table Verb | usage: Str {
   ping     | "ping"
   search   | "search [WORD...]"
+  name     | "name NAME"
+  queue    | "queue"
+  add      | "add TRACK [POSITION]"
+  remove   | "remove ENTRY"
+  move     | "move ENTRY POSITION"
+  clear    | "clear"
 }
 
 // Returns none for a blank line.
@@ -25,6 +36,40 @@ fn parse_arguments(verb: Verb, arguments: [Str]) -> Request? {
   match (verb, arguments) {
     (:ping, []) => :ping
     (:search, _) => :search(arguments.map(word => Text(word)))
+    (:name, [name]) => :name(parse_name(name))
+    (:queue, []) => :show_queue
+    (:add, [track]) => :change(:add(parse_track(track), none))
+    (:add, [track, place]) => :change(:add(parse_track(track), parse_position(place)))
+    (:remove, [entry]) => :change(:remove(parse_entry(entry)))
+    (:move, [entry, place]) => :change(:move(parse_entry(entry), parse_position(place)))
+    (:clear, []) => :change(:clear)
     else => none
   }
+}
+
+// Ann and ann are one person. Everyone sees a name, so it mustn't be able to break up a row.
+fn parse_name(word: Str) -> Person {
+  name = unicode.name_key(word)
+  is_printable = name.char_list().all(char => not char.is_unsafe_to_print() and not char.is_space())
+  if is_printable and 1 <= name.size <= max_name_size { return name }
+  fail BadRequest { message: "a name is one printable word of at most {max_name_size} bytes" }
+}
+
+fn parse_track(word: Str) -> TrackId {
+  if number_after("t", word) is some(number) and TrackId.of(number) is some(id) { return id }
+  fail BadRequest { message: "a track is t1 to t{catalog.track_count}" }
+}
+
+fn parse_entry(word: Str) -> Int {
+  number_after("e", word) else fail BadRequest { message: "an entry is written like e7" }
+}
+
+// Callers count positions from 1.
+fn parse_position(word: Str) -> Size {
+  if number_after("", word) is some(number) and Size.of(number - 1) is some(index) { return index }
+  fail BadRequest { message: "a position is a number from 1" }
+}
+
+fn number_after(prefix: Str, word: Str) -> Int? {
+  Int.of(try (try word.strip_prefix(prefix)).to_u64())
 }

@@ -4,6 +4,31 @@ expect parse("dance") fails BadRequest { message: "unknown command" }
 expect parse("ping pong") fails BadRequest { message: "usage: ping" }
 expect parse([0xff]) fails BadRequest { message: "a line has to be UTF-8" }
 
+expect parse("add t60") == :change(:add(60, none))
+expect parse("add t1 1") == :change(:add(1, 0))
+expect parse("move e7 3") == :change(:move(7, 2))
+expect parse("name ZOË") == :name("zoë")
+
+test "a number that's out of range, or of the wrong kind, is rejected" {
+  line = each(
+    "add t0",
+    "add t61",
+    "add e1",
+    "add 1",
+    "add t1 0",
+    "move e1 -1",
+    "remove t1",
+    "remove e9223372036854775808",
+    "move e1 9223372036854775807",
+  )
+  expect parse(line) fails BadRequest { .. }
+}
+
+test "a name can't be blank or long, or hold anything that could break a row" {
+  name = each("\u{a0}", "a\u{1b}[2J", "a\u{2028}b", "a\u{85}b", "a\0", "x".repeat(65))
+  expect parse("name {name}") fails BadRequest { .. }
+}
+
 test "any line is read or rejected without a panic" (verb: Verb, rest: List<u8>) {
   _ = parse(concat(["{verb.name} ", rest])) catch BadRequest(bad) {
     expect not bad.message.has('\n')

@@ -3,8 +3,10 @@ import net
 import tasks
 import server/listener { Connection }
 import ./catalog
+import ./queue { Edit, Person }
 import ./reply
 import ./request { BadRequest, Request }
+import ./state
 
 const max_line_size = 1024
 
@@ -22,14 +24,26 @@ pub fn handle_connection(edit connection: Connection) {
 }
 
 fn answer_requests(edit connection: Connection) {
+  var caller: Person? = none
   loop {
     answer = match read_request(edit connection) {
       :ping => reply.ok()
       :search(words) => reply.tracks(catalog.search(words))
+      :name(name) => {
+        caller = name
+        reply.ok()
+      }
+      :show_queue => state.look(shared => reply.entries(shared.entries))
+      :change(change) => run(change, caller)
     }
 
     connection.send(answer)
   }
+}
+
+fn run(change: Edit, caller: Person?) -> Text {
+  added = state.run(change, caller) catch refusal { return reply.refused(refusal) }
+  reply.added(if added is some(id) { [id] } else { [] })
 }
 
 fn read_request(edit connection: Connection) -> Request {
