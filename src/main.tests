@@ -25,6 +25,12 @@ fn queued_ids() -> Text {
   rows.lines().filter_map(row => row.split('\t').get(2)).join(" ")
 }
 
+// One row of the status, without its label.
+fn status(label: Str) -> Text? {
+  rows = send("observer", "status\n")
+  Text(try rows.lines().filter_map(row => row.strip_prefix("{label}\t")).first())
+}
+
 test "a search lists the tracks that match" {
   with_server(() => {
     expect send("a", "search toner\r\n") == "track\tt2\t214\tPaper Jam\tToner Low\nok\n"
@@ -62,6 +68,35 @@ test "of the callers who remove an entry at once, just one succeeds" {
     answers = simulate(only: [], () => tasks.map_index(3, i => send("caller-{i}", "remove e1\n")))
     expect answers.count(answer => answer == "ok\n") == 1
     expect queued_ids() == "e2"
+  })
+}
+
+test "the clock runs through the queue, and edits don't restart the current track" {
+  with_server(() => {
+    expect status("state") == "stopped"
+    _ = send("a", "name ann\nadd t2\nadd t1\nplay\n")
+    wait(100s)
+    expect send("a", "add t3 1\nmove e1 1\nremove e1\nstatus\n")
+      == "added\te3\nok\nok\nok\n"
+        + "state\tplaying\ncurrent\te1\tann\tt2\t214\tPaper Jam\tToner Low\nelapsed\t100\nok\n"
+
+    wait(120s)
+    expect status("current") == "e3\tann\tt3\t243\tPaper Jam\tDuplex Heart"
+    expect send("a", "pause\n") == "ok\n"
+    wait(60s)
+    expect status("state") == "paused" and status("elapsed") == "6"
+
+    expect send("a", "clear\nskip\n") == "ok\nok\n"
+    expect status("state") == "stopped"
+  })
+}
+
+test "callers who skip the same entry at once skip just one track" {
+  with_server(() => {
+    _ = send("a", "name ann\nadd t1\nadd t2\nadd t3\nplay\n")
+    answers = simulate(only: [], () => tasks.map_index(3, i => send("caller-{i}", "skip e1\n")))
+    expect answers.count(answer => answer == "ok\n") == 1
+    expect status("current") == "e2\tann\tt2\t214\tPaper Jam\tToner Low"
   })
 }
 

@@ -1,5 +1,6 @@
 // The queue, and the edits that callers can make to it. It knows nothing of the playback clock.
 import ./catalog { TrackId }
+import ./refusal { Refusal }
 
 pub const max_entries = 1000
 
@@ -16,9 +17,13 @@ pub type Edit =
   | move(id: Int, position: Size)
   | clear
 
-pub type Refusal = no_name | no_such_entry | no_such_position | queue_full
-
-pub type Queue { pub readonly entries: List<Entry> = [], pub readonly next_id: Int = 1 }
+pub type Queue {
+  pub readonly entries: List<Entry> = [],
+  next_id: Int = 1,
+  started_id: Int? = none,  // the entry that was started last
+  resume_at: Size = 0,      // the position after that entry, or where it was if it has been removed
+}
+  claim @resume_at <= @entries.size
   claim @entries.size <= max_entries
   claim every entry in @entries { entry.id < @next_id }
   claim every i in 0..@entries.size {
@@ -26,6 +31,18 @@ pub type Queue { pub readonly entries: List<Entry> = [], pub readonly next_id: I
   }
 
 pub fn new() -> Queue { Queue {} }
+
+// The position that plays next when shuffle is off. After the last entry comes the first.
+pub fn Queue.next_in_order(self) -> Size {
+  if @resume_at < @entries.size { @resume_at } else { 0 }
+}
+
+// Notes that the entry at this position is starting to play, and returns it.
+pub fn Queue.start(edit self, position: Size) -> Entry {
+  @started_id = @entries[position].id
+  @resume_at = position + 1
+  @entries[position]
+}
 
 // Returns the id of the entry that was added, if any.
 pub fn Queue.apply(edit self, change: Edit, caller: Person?) -> Int? fails Refusal {
@@ -36,7 +53,10 @@ pub fn Queue.apply(edit self, change: Edit, caller: Person?) -> Int? fails Refus
     }
     :remove(id) => @remove(id)
     :move(id, position) => @move(id, position)
-    :clear => @entries.clear()
+    :clear => {
+      @entries.clear()
+      @resume_at = 0
+    }
   }
 
   none
@@ -55,6 +75,7 @@ fn Queue.add(edit self, track: TrackId, owner: Person, position: Size) -> Int fa
   id = @next_id
   @next_id += 1
   @entries.insert(position, Entry { id, track, owner })
+  if position < @resume_at { @resume_at += 1 }
   id
 }
 
@@ -64,6 +85,7 @@ fn Queue.remove(edit self, id: Int) fails Refusal {
 
   position = @position_of(id) else fail Refusal.no_such_entry
   _ = @entries.remove(position)
+  if position < @resume_at { @resume_at -= 1 }
 }
 
 fn Queue.move(edit self, id: Int, position: Size) fails Refusal {
@@ -76,11 +98,19 @@ fn Queue.move(edit self, id: Int, position: Size) fails Refusal {
 
   origin = @position_of(id) else fail Refusal.no_such_entry
   if position >= @entries.size { fail Refusal.no_such_position }
+  if position == origin { return }
   entry = @entries.remove(origin)
   spec rest = @entries
   prove others(rest, id) == others(old @entries, id)
   @entries.insert(position, entry)
   prove others(@entries, id) == others(rest, id)
+
+  if @started_id == id {
+    @resume_at = position + 1
+  } else {
+    if origin < @resume_at { @resume_at -= 1 }
+    if position < @resume_at { @resume_at += 1 }
+  }
 }
 
 fn Queue.position_of(self, id: Int) -> Size? { @entries.find_where(entry => entry.id == id) }

@@ -1,7 +1,9 @@
 // The text that callers are sent. A reply is any number of rows, whose fields are separated by
 // tabs, and then a line that's `ok` or begins with `error`.
 import ./catalog { TrackId }
-import ./queue { Entry, Refusal }
+import ./player { Player }
+import ./queue { Entry }
+import ./refusal { Refusal }
 
 pub fn ok(rows: [Text] = []) -> Text { rows.map(row => "{row}\n").join("") + "ok\n" }
 
@@ -11,6 +13,18 @@ pub fn tracks(ids: [TrackId]) -> Text { ok(ids.map(id => "track\t{track_fields(i
 
 pub fn entries(queued: [Entry]) -> Text {
   ok(List.filled_by(queued.size, i => "entry\t{i + 1}\t{entry_fields(queued[i])}"))
+}
+
+pub fn status(player: Player, now: MonotonicTime) -> Text {
+  ok(match player.playback {
+    :stopped => ["state\tstopped"]
+    :playing(entry, since) => track_status("playing", entry, now - since)
+    :paused(entry, elapsed) => track_status("paused", entry, elapsed)
+  })
+}
+
+fn track_status(state: Str, entry: Entry, elapsed: Duration) -> List<Text> {
+  ["state\t{state}", "current\t{entry_fields(entry)}", "elapsed\t{elapsed.seconds()}"]
 }
 
 pub fn added(ids: [Int]) -> Text { ok(ids.map(id => "added\te{id}")) }
@@ -23,6 +37,8 @@ fn explain(refusal: Refusal) -> Text {
     :no_such_entry => "that entry isn't in the queue"
     :no_such_position => "that position is past the end of the queue"
     :queue_full => "the queue holds at most {queue.max_entries} entries"
+    :queue_empty => "the queue has nothing to play"
+    :not_playing => "that track isn't playing"
   }
 }
 

@@ -1,11 +1,18 @@
 // What a caller may send, and how a line is read as that.
 import unicode
 import ./catalog { TrackId }
+import ./player { Command }
 import ./queue { Edit, Person }
 
 const max_name_size = 64
 
-pub type Request = ping | search(words: List<Text>) | name(Person) | show_queue | change(Edit)
+pub type Request =
+  | ping
+  | search(words: List<Text>)
+  | name(Person)
+  | show_queue
+  | status
+  | command(Command)
 
 // A line that breaks the protocol. It ends the connection, so that the rest of a script that has
 // gone wrong isn't run.
@@ -20,6 +27,10 @@ table Verb | usage: Str {
   remove   | "remove ENTRY"
   move     | "move ENTRY POSITION"
   clear    | "clear"
+  status   | "status"
+  play     | "play"
+  pause    | "pause"
+  skip     | "skip [ENTRY]"
 }
 
 // Returns none for a blank line.
@@ -38,14 +49,21 @@ fn parse_arguments(verb: Verb, arguments: [Str]) -> Request? {
     (:search, _) => :search(arguments.map(word => Text(word)))
     (:name, [name]) => :name(parse_name(name))
     (:queue, []) => :show_queue
-    (:add, [track]) => :change(:add(parse_track(track), none))
-    (:add, [track, place]) => :change(:add(parse_track(track), parse_position(place)))
-    (:remove, [entry]) => :change(:remove(parse_entry(entry)))
-    (:move, [entry, place]) => :change(:move(parse_entry(entry), parse_position(place)))
-    (:clear, []) => :change(:clear)
+    (:add, [track]) => edit_request(:add(parse_track(track), none))
+    (:add, [track, place]) => edit_request(:add(parse_track(track), parse_position(place)))
+    (:remove, [entry]) => edit_request(:remove(parse_entry(entry)))
+    (:move, [entry, place]) => edit_request(:move(parse_entry(entry), parse_position(place)))
+    (:clear, []) => edit_request(:clear)
+    (:status, []) => :status
+    (:play, []) => :command(:play)
+    (:pause, []) => :command(:pause)
+    (:skip, []) => :command(:skip(none))
+    (:skip, [entry]) => :command(:skip(parse_entry(entry)))
     else => none
   }
 }
+
+fn edit_request(change: Edit) -> Request { :command(:change_queue(change)) }
 
 // Ann and ann are one person. Everyone sees a name, so it mustn't be able to break up a row.
 fn parse_name(word: Str) -> Person {

@@ -4,9 +4,9 @@ expect parse("dance") fails BadRequest { message: "unknown command" }
 expect parse("ping pong") fails BadRequest { message: "usage: ping" }
 expect parse([0xff]) fails BadRequest { message: "a line has to be UTF-8" }
 
-expect parse("add t60") == :change(:add(60, none))
-expect parse("add t1 1") == :change(:add(1, 0))
-expect parse("move e7 3") == :change(:move(7, 2))
+expect parse("add t60") == :command(:change_queue(:add(60, none)))
+expect parse("add t1 1") == :command(:change_queue(:add(1, 0)))
+expect parse("move e7 3") == :command(:change_queue(:move(7, 2)))
 expect parse("name ZOË") == :name("zoë")
 
 test "a number that's out of range, or of the wrong kind, is rejected" {

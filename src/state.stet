@@ -1,13 +1,30 @@
-// The state that all connections share.
+// The player that all connections share, and the real clock that drives it.
 import shared_state { SharedState }
-import ./queue { Edit, Person, Queue }
+import ./player { Command, Player }
+import ./queue { Person }
 
-pub shared port Shared = SharedState<Queue>
+pub shared port Shared = SharedState<Player>
 
-pub fn new() -> SharedState<Queue> { shared_state.new(queue.new()) }
+pub fn new() -> SharedState<Player> { shared_state.new(player.new()) }
 
-pub fn run(change: Edit, caller: Person?) -> Int? {
-  shared_state.change(Shared, (shared, _) => shared.apply(change, caller))
+pub fn run(command: Command, caller: Person?) -> Int? {
+  now = catch_up()
+  shared_state.change(Shared, (shared, _) => shared.apply(command, caller, now))
 }
 
-pub fn look<R: Owned>(view: pure fn(Queue) -> R) -> R { shared_state.read(Shared, view) }
+// Calls `view` with the player as it is now, and the time.
+pub fn look<R: Owned>(view: pure fn(Player, MonotonicTime) -> R) -> R {
+  now = catch_up()
+  shared_state.read(Shared, shared => view(shared, now))
+}
+
+// Brings the player up to the present, and returns that time. The server has one core and nothing
+// here waits, so no other task runs before the caller has used it.
+fn catch_up() -> MonotonicTime {
+  now = Clock.monotonic()
+  if shared_state.read(Shared, shared => shared.has_track_ended(now)) {
+    shared_state.change(Shared, (shared, _) => shared.catch_up(now))
+  }
+
+  now
+}

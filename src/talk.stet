@@ -3,7 +3,8 @@ import net
 import tasks
 import server/listener { Connection }
 import ./catalog
-import ./queue { Edit, Person }
+import ./player { Command }
+import ./queue { Person }
 import ./reply
 import ./request { BadRequest, Request }
 import ./state
@@ -33,16 +34,17 @@ fn answer_requests(edit connection: Connection) {
         caller = name
         reply.ok()
       }
-      :show_queue => state.look(shared => reply.entries(shared.entries))
-      :change(change) => run(change, caller)
+      :show_queue => state.look((shared, _) => reply.entries(shared.queue.entries))
+      :status => state.look(reply.status)
+      :command(command) => run(command, caller)
     }
 
     connection.send(answer)
   }
 }
 
-fn run(change: Edit, caller: Person?) -> Text {
-  added = state.run(change, caller) catch refusal { return reply.refused(refusal) }
+fn run(command: Command, caller: Person?) -> Text {
+  added = state.run(command, caller) catch refusal { return reply.refused(refusal) }
   reply.added(if added is some(id) { [id] } else { [] })
 }
 

@@ -1,0 +1,102 @@
+// The player: a queue and a playback clock. Its rules are given the time, and use no port.
+import ./catalog
+import ./queue { Edit, Entry, Person, Queue }
+import ./refusal { Refusal }
+
+// Playback holds its own copy of the entry, so a track plays on even if it leaves the queue.
+pub type Playback =
+  | stopped
+  | playing(entry: Entry, since: MonotonicTime)
+  | paused(entry: Entry, elapsed: Duration)
+
+pub type Command =
+  | change_queue(Edit)
+  | play
+  | pause
+  | skip(only_id: Int?)  // With an id, two people who skip the same track don't skip two.
+
+pub type Player {
+  pub readonly queue: Queue = queue.new(),
+  pub readonly playback: Playback = :stopped,
+}
+
+pub fn new() -> Player { Player {} }
+
+pub fn Playback.current(self) -> Entry? {
+  match self {
+    :stopped => none
+    :playing(entry, _) | :paused(entry, _) => entry
+  }
+}
+
+// When the current track will end, unless the clock isn't running.
+pub fn Playback.ends_at(self) -> MonotonicTime? {
+  :playing(entry, since) = self else return none
+  since + catalog.track(entry.track).length
+}
+
+// Returns the id of the entry that was added, if any. Call `catch_up` first.
+pub fn Player.apply(edit self, command: Command, caller: Person?, now: MonotonicTime) -> Int? {
+  // Editing the queue leaves the current track, and its clock, exactly as they were.
+  claim if command is :change_queue(_) { @playback == old @playback }
+
+  // Nothing but a skip takes the current track off.
+  claim if command is not :skip(_) and (old @playback) is not :stopped {
+    @playback.current() == (old @playback).current()
+  }
+
+  // Nothing but an edit changes the entries.
+  claim if command is not :change_queue(_) { @queue.entries == (old @queue).entries }
+
+  match command {
+    :change_queue(change) => return @queue.apply(change, caller)
+    :play => @play(now)
+    :pause => if @playback is :playing(entry, since) { @playback = :paused(entry, now - since) }
+    :skip(only_id) => @skip(only_id, now)
+  }
+
+  none
+}
+
+// Plays on through every track that has ended. Each starts as the last one ends, and not when
+// that's noticed, so the clock doesn't drift.
+pub fn Player.catch_up(edit self, now: MonotonicTime) {
+  // A track that still has time to run is left alone.
+  claim if not (old self).has_track_ended(now) { identical(self, old self) }
+  claim not @has_track_ended(now)
+
+  while @playback.ends_at() is some(end) and end <= now {
+    @playback = if @start_next() is some(entry) { :playing(entry, end) } else { :stopped }
+  }
+}
+
+pub fn Player.has_track_ended(self, now: MonotonicTime) -> Bool {
+  @playback.ends_at() is some(end) and end <= now
+}
+
+fn Player.play(edit self, now: MonotonicTime) {
+  match @playback {
+    :stopped => {
+      first = @start_next() else fail Refusal.queue_empty
+      @playback = :playing(first, now)
+    }
+    :paused(entry, elapsed) => @playback = :playing(entry, now - elapsed)
+    :playing(_, _) => {}
+  }
+}
+
+fn Player.skip(edit self, only_id: Int?, now: MonotonicTime) {
+  current = @playback.current() else fail Refusal.not_playing
+  if only_id is some(id) and id != current.id { fail Refusal.not_playing }
+  @playback = match @start_next() {
+    none => :stopped
+    some(entry) if @playback is :paused(_, _) => :paused(entry, 0s)
+    some(entry) => :playing(entry, now)
+  }
+}
+
+// Every track that plays is chosen here. Returns none if the queue is empty.
+fn Player.start_next(edit self) -> Entry? {
+  if @queue.entries.is_empty() { return none }
+  @queue.start(@queue.next_in_order())
+}

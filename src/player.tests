@@ -1,0 +1,73 @@
+fn at(elapsed: Duration) -> MonotonicTime { MonotonicTime.distant_past() + elapsed }
+
+fn Player.run(edit self, command: Command, elapsed: Duration = 0s) {
+  @catch_up(at(elapsed))
+  _ = @apply(command, "ann", at(elapsed))
+}
+
+fn Player.current_id(self) -> Int? { @playback.current()?.id }
+
+// Entries 1 to 4 last 2, 5, 8 and 20 seconds, and the first has just started.
+fn playing_jingles() -> Player {
+  var player = new()
+  for track in 56..=59 { player.run(:change_queue(:add(track, none))) }
+  player.run(:play)
+  player
+}
+
+test "tracks follow one another without a gap, and the queue goes round again" {
+  (elapsed, id, end) = each((1.999s, 1, 2s), (2s, 2, 7s), (16s, 4, 35s), (3503s, 2, 3507s))
+  var player = playing_jingles()
+  player.catch_up(at(elapsed))
+  expect player.current_id() == id
+  expect player.playback.ends_at() == at(end)
+}
+
+test "a pause holds the clock, and a skip doesn't end the pause" {
+  var player = playing_jingles()
+  player.run(:pause, 500ms)
+  player.run(:pause, 50s)
+  player.run(:play, 100s)
+  player.run(:play, 101s)
+  expect player.playback.ends_at() == at(101.5s)
+
+  player.run(:pause, 101s)
+  player.run(:skip(none), 200s)
+  expect player.playback is :paused(Entry { id: 2, .. }, elapsed) and elapsed == 0s
+}
+
+test "an edit leaves the current track alone, and decides what follows it" {
+  cases: List<(Edit, Int?)> = [
+    (:add(1, 0), 3),
+    (:add(1, 2), 5),
+    (:remove(1), 3),
+    (:remove(2), 3),
+    (:remove(3), 4),
+    (:move(2, 0), 1),
+    (:move(2, 3), 1),
+    (:move(1, 1), 1),
+    (:move(3, 1), 4),
+    (:move(4, 2), 4),
+    (:clear, none),
+  ]
+  (change, next_id) = cases[each(0..cases.size)]
+
+  var player = playing_jingles()
+  player.run(:change_queue(change), 3s)
+  expect player.current_id() == 2 and player.playback.ends_at() == at(7s)
+  player.catch_up(at(7s))
+  expect player.current_id() == next_id
+}
+
+test "a skip that names an entry only skips that one" {
+  var player = playing_jingles()
+  player.run(:skip(1))
+  expect player.run(:skip(1)) fails Refusal.not_playing
+  expect player.current_id() == 2
+}
+
+test "an empty player can't play or skip" {
+  var player = new()
+  expect player.run(:play) fails Refusal.queue_empty
+  expect player.run(:skip(none)) fails Refusal.not_playing
+}
