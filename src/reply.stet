@@ -1,6 +1,7 @@
 // The text that callers are sent. A reply is any number of rows, whose fields are separated by
 // tabs, and then a line that's `ok` or begins with `error`.
 import ./catalog { TrackId }
+import ./jukebox { Refused }
 import ./player { Player }
 import ./queue { Entry }
 import ./refusal { Refusal }
@@ -29,7 +30,13 @@ fn track_status(state: Str, entry: Entry, elapsed: Duration) -> List<Text> {
 
 pub fn added(ids: [Int]) -> Text { ok(ids.map(id => "added\te{id}")) }
 
-pub fn refused(refusal: Refusal) -> Text { error(refusal.name.replace("_", "-"), explain(refusal)) }
+pub fn refused(refusal: Refusal) -> Text { error(code_of(refusal), explain(refusal)) }
+
+pub fn list_refused(refused: Refused) -> Text {
+  error(code_of(refused.reason), "command {refused.index + 1}: {explain(refused.reason)}")
+}
+
+fn code_of(refusal: Refusal) -> Text { refusal.name.replace("_", "-") }
 
 fn explain(refusal: Refusal) -> Text {
   match refusal {

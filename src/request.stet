@@ -13,6 +13,9 @@ pub type Request =
   | show_queue
   | status
   | command(Command)
+  | begin_list
+  | end_list
+  | cancel_list
 
 // A line that breaks the protocol. It ends the connection, so that the rest of a script that has
 // gone wrong isn't run.
@@ -31,6 +34,9 @@ table Verb | usage: Str {
   play     | "play"
   pause    | "pause"
   skip     | "skip [ENTRY]"
+  list     | "list"
+  end      | "end"
+  cancel   | "cancel"
 }
 
 // Returns none for a blank line.
@@ -59,6 +65,9 @@ fn parse_arguments(verb: Verb, arguments: [Str]) -> Request? {
     (:pause, []) => :command(:pause)
     (:skip, []) => :command(:skip(none))
     (:skip, [entry]) => :command(:skip(parse_entry(entry)))
+    (:list, []) => :begin_list
+    (:end, []) => :end_list
+    (:cancel, []) => :cancel_list
     else => none
   }
 }

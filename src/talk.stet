@@ -10,11 +10,13 @@ import ./request { BadRequest, Request }
 import ./state
 
 const max_line_size = 1024
+const max_list_size = 2 * queue.max_entries  // room to replace a whole queue, entry by entry
 
 pub const options: listener.Options = listener.Options {
   idle_timeout: 10m,
   shutdown_timeout: 4s,
   files_per_connection: 0,
+  memory_per_connection: 128 << 10,
   limits: tasks.Limits { cpu: :per_slice(10s), memory: 16 << 20 },
 }
 
@@ -36,16 +38,34 @@ fn answer_requests(edit connection: Connection) {
       }
       :show_queue => state.look((shared, _) => reply.entries(shared.queue.entries))
       :status => state.look(reply.status)
-      :command(command) => run(command, caller)
+      :command(command) => run_one(command, caller)
+      :begin_list => run_list(edit connection, caller)
+      :end_list | :cancel_list => fail BadRequest { message: "no list has begun" }
     }
 
     connection.send(answer)
   }
 }
 
-fn run(command: Command, caller: Person?) -> Text {
-  added = state.run(command, caller) catch refusal { return reply.refused(refusal) }
-  reply.added(if added is some(id) { [id] } else { [] })
+fn run_one(command: Command, caller: Person?) -> Text {
+  reply.added(state.run([command], caller)) catch refused { reply.refused(refused.reason) }
+}
+
+// List mode. Nothing is run until `end`, so a list holds nobody up while it arrives, and one that's
+// cut off is just forgotten.
+fn run_list(edit connection: Connection, caller: Person?) -> Text {
+  var commands = List<Command>()
+  loop {
+    match read_request(edit connection) {
+      :command(command) if commands.size < max_list_size => commands.push(command)
+      :command(_) => fail BadRequest { message: "a list holds at most {max_list_size} commands" }
+      :end_list => break
+      :cancel_list => return reply.ok()
+      else => fail BadRequest { message: "that command can't be in a list" }
+    }
+  }
+
+  reply.added(state.run(commands, caller)) catch refused { reply.list_refused(refused) }
 }
 
 fn read_request(edit connection: Connection) -> Request {
