@@ -1,9 +1,31 @@
 // The one way in to the player. Commands come in lists, which happen whole or not at all.
+import ./changes { ChangeLog, Topic }
 import ./player { Command, Player }
 import ./queue { Person }
 import ./refusal { Refusal }
 
-pub type Jukebox { pub readonly player: Player = player.new() }
+pub type Jukebox {
+  pub readonly player: Player = player.new(),
+  pub readonly log: ChangeLog = changes.new_log(),
+}
+  // Whatever changes is given a version newer than any that a caller has seen, and whatever doesn't
+  // keeps the version that it had.
+  claim every method {
+    @log.version >= (old @log).version and every topic: Topic {
+      if differs(topic, old @player, @player) {
+        @log.changed_at(topic) > (old @log).version
+      } else {
+        @log.changed_at(topic) == (old @log).changed_at(topic)
+      }
+    }
+  }
+
+spec fn differs(topic: Topic, before: Player, after: Player) -> Bool {
+  match topic {
+    :queue => before.queue.entries != after.queue.entries
+    :player => before.playback != after.playback
+  }
+}
 
 // `index` is the place in its list of the command that was refused, from 0.
 pub data Refused { index: Size, reason: Refusal }
@@ -27,8 +49,20 @@ pub fn Jukebox.run(edit self, commands: [Command], caller: Person?, now: Monoton
     if added_id is some(id) { added.push(id) }
   }
 
-  @player = draft
+  @commit(draft)
   added
 }
 
-pub fn Jukebox.catch_up(edit self, now: MonotonicTime) { @player.catch_up(now) }
+pub fn Jukebox.catch_up(edit self, now: MonotonicTime) {
+  var draft = @player
+  draft.catch_up(now)
+  @commit(draft)
+}
+
+fn Jukebox.commit(edit self, take draft: Player) {
+  var topics = List<Topic>()
+  if draft.queue.entries != @player.queue.entries { topics.push(:queue) }
+  if draft.playback != @player.playback { topics.push(:player) }
+  @log.record(topics)
+  @player = draft
+}

@@ -9,10 +9,11 @@ fn with_server(scenario: fn()) {
   scenarios.run(main, settings: ["--listen", "127.0.0.1:8090"], scenario)
 }
 
-// Sends text on the named connection, which stays open, and returns what arrives within a second.
-// A reply takes 100 ms of the simulated time.
+// Sends text on the named connection, which stays open, and returns what arrives within a second,
+// apart from a greeting. A reply takes 100 ms of the simulated time.
 fn send(connection: Str, text: Str) -> Text {
-  write_bytes(connection, text, 1s).bytes().utf8_lossy()
+  arrived = write_bytes(connection, text, 1s).bytes().utf8_lossy()
+  if arrived.starts_with("music-queue\t") { arrived.cut('\n').1 else "" } else { arrived }
 }
 
 fn receive(connection: Str) -> Text { send(connection, "") }
@@ -78,7 +79,8 @@ test "the clock runs through the queue, and edits don't restart the current trac
     wait(100s)
     expect send("a", "add t3 1\nmove e1 1\nremove e1\nstatus\n")
       == "added\te3\nok\nok\nok\n"
-        + "state\tplaying\ncurrent\te1\tann\tt2\t214\tPaper Jam\tToner Low\nelapsed\t100\nok\n"
+        + "state\tplaying\ncurrent\te1\tann\tt2\t214\tPaper Jam\tToner Low\nelapsed\t100\n"
+        + "version\t6\nok\n"
 
     wait(120s)
     expect status("current") == "e3\tann\tt3\t243\tPaper Jam\tDuplex Heart"
@@ -162,10 +164,84 @@ test "lists that are sent at once don't mix, and nobody sees half of one" {
   })
 }
 
+test "a wait sleeps for as long as it takes, and reports what changed" {
+  with_server(() => {
+    expect send("w", "wait\n") == ""
+    wait(1h, jumps: 10)
+    expect receive("w") == ""
+    _ = send("a", "name ann\nlist\nadd t1\nplay\nend\n")
+    expect receive("w") == "changed\tqueue\nchanged\tplayer\nversion\t1\nok\n"
+    expect send("w", "ping\n") == "ok\n"  // The sleep didn't count as idle time.
+  })
+}
+
+test "a change made before a wait is reported, and only once" {
+  with_server(() => {
+    _ = send("w", "ping\n")
+    _ = send("a", "name ann\nadd t1\n")
+    expect send("w", "status\nwait\n").ends_with("ok\nchanged\tqueue\nversion\t1\nok\n")
+    expect send("w", "wait\n") == ""
+  })
+}
+
+test "a wait for one topic keeps the others for later" {
+  with_server(() => {
+    _ = send("w", "wait player\n")
+    _ = send("a", "name ann\nadd t1\n")
+    expect receive("w") == ""
+    _ = send("a", "play\n")
+    expect receive("w") == "changed\tplayer\nversion\t2\nok\n"
+    expect send("w", "wait\n") == "changed\tqueue\nversion\t2\nok\n"
+  })
+}
+
+test "a caller that reconnects can wait from the version that it last saw" {
+  with_server(() => {
+    _ = send("a", "name ann\nadd t1\nplay\n")
+    expect send("w", "wait since 1\n") == "changed\tplayer\nversion\t2\nok\n"
+    expect send("x", "wait since 2\n") == "" and send("y", "wait\n") == ""
+    expect send("z", "wait since 3\n")
+      == "error no-such-version: this server hasn't reached that version\n"
+  })
+}
+
+test "the end of a track wakes a waiter, even one that followed a pause" {
+  with_server(() => {
+    _ = send("a", "name ann\nadd t59\nplay\npause\n")
+    wait(1m)
+    _ = send("a", "play\n")
+    _ = send("w", "wait\n")
+    wait(18s)
+    expect receive("w") == ""
+    wait(1s)
+    expect receive("w") == "changed\tplayer\nversion\t5\nok\n"
+  })
+}
+
+test "a failed list wakes nobody, and another command ends a wait" {
+  with_server(() => {
+    _ = send("w", "wait\n")
+    _ = send("a", "name ann\nlist\nadd t1\nremove e9\nend\nclear\npause\n")
+    expect receive("w") == ""
+    expect send("w", "ping\n") == "version\t0\nok\nok\n"
+  })
+}
+
+test "a change that races with the start of a wait is reported to every waiter" {
+  with_server(() => {
+    for i in 0..4 { _ = send("caller-{i}", "name p{i}\n") }
+    answers = simulate(only: [], () => tasks.map_index(4, i => {
+      send("caller-{i}", if i == 1 { "add t1\n" } else { "wait\n" })
+    }))
+
+    for i in [0, 2, 3] { expect answers[i] == "changed\tqueue\nversion\t1\nok\n" }
+  })
+}
+
 test "a bad line closes the connection, and what follows it isn't run" {
   with_server(() => {
     answer = write_bytes("a", "dance\nping\n", 1s)
-    expect answer.bytes() == "error bad-request: unknown command\n"
+    expect answer.bytes() == "music-queue\t0\nerror bad-request: unknown command\n"
     expect answer.is_closed()
 
     expect send("b", "search {"x".repeat(1017)}\n") == "ok\n"
@@ -184,12 +260,16 @@ test "a silent caller is dropped after ten minutes" {
   })
 }
 
-test "a shutdown doesn't wait for an idle caller" {
+test "a shutdown doesn't wait for a caller that's idle, waiting or partway through a list" {
   with_server(() => {
+    expect send("b", "wait\n") == "" and send("c", "list\nclear\n") == ""
     expect send("a", "ping\n") == "ok\n"
     since = checkpoint()
     send_sigterm()
     expect since.exit_codes() == [0]
     expect checkpoint().at - since.at < 1000
+    for name in ["a", "b", "c"] {
+      expect receive(name) == "error stopping: the server is shutting down\n"
+    }
   })
 }

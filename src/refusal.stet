@@ -6,3 +6,4 @@ pub type Refusal =
   | queue_full
   | queue_empty
   | not_playing
+  | no_such_version

@@ -1,10 +1,12 @@
 // The text that callers are sent. A reply is any number of rows, whose fields are separated by
 // tabs, and then a line that's `ok` or begins with `error`.
 import ./catalog { TrackId }
-import ./jukebox { Refused }
-import ./player { Player }
+import ./changes { Topic }
+import ./jukebox { Jukebox, Refused }
 import ./queue { Entry }
 import ./refusal { Refusal }
+
+pub fn greeting(version: Size) -> Text { "music-queue\t{version}\n" }
 
 pub fn ok(rows: [Text] = []) -> Text { rows.map(row => "{row}\n").join("") + "ok\n" }
 
@@ -16,16 +18,22 @@ pub fn entries(queued: [Entry]) -> Text {
   ok(List.filled_by(queued.size, i => "entry\t{i + 1}\t{entry_fields(queued[i])}"))
 }
 
-pub fn status(player: Player, now: MonotonicTime) -> Text {
-  ok(match player.playback {
+pub fn status(jukebox: Jukebox, now: MonotonicTime) -> Text {
+  playback: List<Text> = match jukebox.player.playback {
     :stopped => ["state\tstopped"]
     :playing(entry, since) => track_status("playing", entry, now - since)
     :paused(entry, elapsed) => track_status("paused", entry, elapsed)
-  })
+  }
+
+  ok(playback + ["version\t{jukebox.log.version}"])
 }
 
 fn track_status(state: Str, entry: Entry, elapsed: Duration) -> List<Text> {
   ["state\t{state}", "current\t{entry_fields(entry)}", "elapsed\t{elapsed.seconds()}"]
+}
+
+pub fn news(topics: [Topic], version: Size) -> Text {
+  ok(topics.map(topic => "changed\t{topic.name}") + ["version\t{version}"])
 }
 
 pub fn added(ids: [Int]) -> Text { ok(ids.map(id => "added\te{id}")) }
@@ -46,6 +54,7 @@ fn explain(refusal: Refusal) -> Text {
     :queue_full => "the queue holds at most {queue.max_entries} entries"
     :queue_empty => "the queue has nothing to play"
     :not_playing => "that track isn't playing"
+    :no_such_version => "this server hasn't reached that version"
   }
 }
 

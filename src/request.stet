@@ -1,6 +1,7 @@
 // What a caller may send, and how a line is read as that.
 import unicode
 import ./catalog { TrackId }
+import ./changes { Topic }
 import ./player { Command }
 import ./queue { Edit, Person }
 
@@ -16,6 +17,7 @@ pub type Request =
   | begin_list
   | end_list
   | cancel_list
+  | wait(topics: List<Topic>, since: Size?)
 
 // A line that breaks the protocol. It ends the connection, so that the rest of a script that has
 // gone wrong isn't run.
@@ -37,6 +39,7 @@ table Verb | usage: Str {
   list     | "list"
   end      | "end"
   cancel   | "cancel"
+  wait     | "wait [TOPIC...] [since VERSION]"
 }
 
 // Returns none for a blank line.
@@ -68,6 +71,9 @@ fn parse_arguments(verb: Verb, arguments: [Str]) -> Request? {
     (:list, []) => :begin_list
     (:end, []) => :end_list
     (:cancel, []) => :cancel_list
+    (:wait, [.., "since", version]) =>
+      :wait(parse_topics(arguments[..arguments.size - 2]), parse_version(version))
+    (:wait, _) => :wait(parse_topics(arguments), none)
     else => none
   }
 }
@@ -95,6 +101,20 @@ fn parse_entry(word: Str) -> Int {
 fn parse_position(word: Str) -> Size {
   if number_after("", word) is some(number) and Size.of(number - 1) is some(index) { return index }
   fail BadRequest { message: "a position is a number from 1" }
+}
+
+// No words mean every topic. The result has each topic once, in a fixed order.
+fn parse_topics(words: [Str]) -> List<Topic> {
+  if words.any(word => Topic.from_name(word) is none) {
+    fail BadRequest { message: "the topics are {Topic.all.map(topic => topic.name).join(", ")}" }
+  }
+
+  Topic.all.filter(topic => words.is_empty() or words.has(topic.name))
+}
+
+fn parse_version(word: Str) -> Size {
+  if number_after("", word) is some(number) and Size.of(number) is some(version) { return version }
+  fail BadRequest { message: "a version is a number from 0" }
 }
 
 fn number_after(prefix: Str, word: Str) -> Int? {

@@ -7,6 +7,10 @@ expect parse([0xff]) fails BadRequest { message: "a line has to be UTF-8" }
 expect parse("add t60") == :command(:change_queue(:add(60, none)))
 expect parse("add t1 1") == :command(:change_queue(:add(1, 0)))
 expect parse("move e7 3") == :command(:change_queue(:move(7, 2)))
+expect parse("wait") == :wait(Topic.all.map(topic => topic), none)
+expect parse("wait player queue player since 7") == :wait([:queue, :player], 7)
+expect parse("wait since") fails BadRequest { .. }
+expect parse("wait since -1") fails BadRequest { .. }
 expect parse("name ZOË") == :name("zoë")
 
 test "a number that's out of range, or of the wrong kind, is rejected" {

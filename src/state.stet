@@ -1,22 +1,48 @@
 // The jukebox that all connections share, and the real clock that drives it.
 import shared_state { SharedState }
+import tasks
+import ./changes { ChangeLog }
 import ./jukebox { Jukebox }
-import ./player { Command, Player }
+import ./player { Command }
 import ./queue { Person }
 
 pub shared port Shared = SharedState<Jukebox>
+
+// Every change wakes this.
+pub const changed: tasks.Notify = tasks.Notify.new()
 
 pub fn new() -> SharedState<Jukebox> { shared_state.new(jukebox.new()) }
 
 pub fn run(commands: [Command], caller: Person?) -> List<Int> {
   now = catch_up()
-  shared_state.change(Shared, (shared, _) => shared.run(commands, caller, now))
+  shared_state.change(Shared, (shared, tx) => {
+    tx.wake_all(changed)
+    shared.run(commands, caller, now)
+  })
 }
 
-// Calls `view` with the player as it is now, and the time.
-pub fn look<R: Owned>(view: pure fn(Player, MonotonicTime) -> R) -> R {
+// Calls `view` with the jukebox as it is now, and the time.
+pub fn look<R: Owned>(view: pure fn(Jukebox, MonotonicTime) -> R) -> R {
   now = catch_up()
-  shared_state.read(Shared, shared => view(shared.player, now))
+  shared_state.read(Shared, shared => view(shared, now))
+}
+
+// This changes nothing, so the test of a wait may call it.
+pub fn change_log() -> ChangeLog { shared_state.read(Shared, shared => shared.log) }
+
+// Starts each track on time, for the callers who are waiting to hear of it. Runs until it's
+// canceled.
+pub fn run_clock() {
+  while not tasks.is_canceled() {
+    now = catch_up()
+    end = track_end()
+    time_left = end.map(time => time - now) else forever
+    _ = changed.wait_until(time_left, () => track_end() != end)
+  }
+}
+
+fn track_end() -> MonotonicTime? {
+  shared_state.read(Shared, shared => shared.player.playback.ends_at())
 }
 
 // Brings the player up to the present, and returns that time. The server has one core and nothing
@@ -24,7 +50,10 @@ pub fn look<R: Owned>(view: pure fn(Player, MonotonicTime) -> R) -> R {
 fn catch_up() -> MonotonicTime {
   now = Clock.monotonic()
   if shared_state.read(Shared, shared => shared.player.has_track_ended(now)) {
-    shared_state.change(Shared, (shared, _) => shared.catch_up(now))
+    shared_state.change(Shared, (shared, tx) => {
+      tx.wake_all(changed)
+      shared.catch_up(now)
+    })
   }
 
   now

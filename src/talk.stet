@@ -3,11 +3,13 @@ import net
 import tasks
 import server/listener { Connection }
 import ./catalog
+import ./changes
 import ./player { Command }
 import ./queue { Person }
 import ./reply
 import ./request { BadRequest, Request }
 import ./state
+import ./waiting
 
 const max_line_size = 1024
 const max_list_size = 2 * queue.max_entries  // room to replace a whole queue, entry by entry
@@ -27,7 +29,11 @@ pub fn handle_connection(edit connection: Connection) {
 }
 
 fn answer_requests(edit connection: Connection) {
-  var caller: Person? = none
+  // The watcher starts before the greeting, so it covers whatever the caller could see afterward.
+  version = state.change_log().version
+  var watcher = changes.new_watcher(version), caller: Person? = none
+  connection.send(reply.greeting(version))
+
   loop {
     answer = match read_request(edit connection) {
       :ping => reply.ok()
@@ -36,11 +42,12 @@ fn answer_requests(edit connection: Connection) {
         caller = name
         reply.ok()
       }
-      :show_queue => state.look((shared, _) => reply.entries(shared.queue.entries))
+      :show_queue => state.look((shared, _) => reply.entries(shared.player.queue.entries))
       :status => state.look(reply.status)
       :command(command) => run_one(command, caller)
       :begin_list => run_list(edit connection, caller)
       :end_list | :cancel_list => fail BadRequest { message: "no list has begun" }
+      :wait(topics, since) => waiting.wait(edit connection, edit watcher, topics, since)
     }
 
     connection.send(answer)

@@ -1,0 +1,48 @@
+// Wait mode, in which a connection sleeps until something changes.
+import server/listener { Connection, EndReason }
+import ./changes { Topic, Watcher }
+import ./reply
+import ./state
+
+// A caller that has closed its sending side may be listening, as nc and socat do, or may be gone.
+// Only a write can tell, so after this long it's sent a reply with no news.
+const half_closed_timeout = 10m
+
+// Sleeps until one of the topics has news or the caller sends something, and returns the reply.
+pub fn wait(
+  edit connection: Connection,
+  edit watcher: Watcher,
+  topics: [Topic],
+  since: Size?,
+) -> Text {
+  if since is some(version) {
+    if version > state.change_log().version { return reply.refused(:no_such_version) }
+    watcher.set_seen(topics, version)
+  }
+
+  connection.mark_idle()  // A shutdown doesn't wait for a sleeper.
+  _ = connection.wait_for_input_or(
+    state.changed,
+    forever,
+    () => has_news(watcher, topics),
+  ) catch :closed {
+    wait_half_closed(edit connection, watcher, topics)
+    :timed_out
+  }
+
+  log = state.change_log()
+  reply.news(watcher.take_news(log, topics), log.version)
+}
+
+// This kind of wait doesn't notice a shutdown, so it looks for one every second.
+fn wait_half_closed(edit connection: Connection, watcher: Watcher, topics: [Topic]) {
+  deadline = Clock.monotonic() + half_closed_timeout
+  while not has_news(watcher, topics) and Clock.monotonic() < deadline {
+    if listener.is_draining() { fail EndReason.draining }
+    _ = connection.wait_for(state.changed, 1s, () => has_news(watcher, topics))
+  }
+}
+
+fn has_news(watcher: Watcher, topics: [Topic]) -> Bool {
+  not watcher.news(state.change_log(), topics).is_empty()
+}
