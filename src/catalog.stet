@@ -89,6 +89,8 @@ const tracks: [Track; track_count] = [
 
 pub fn track(id: TrackId) -> read Track { tracks[id - 1] }
 
+pub fn artist_of(id: TrackId) -> Artist { track(id).artist }
+
 // Returns the tracks that have each of the words somewhere in their artist or title, in any case.
 pub fn search(words: [Text]) -> List<TrackId> {
   keys = words.map(word => unicode.name_key(word))

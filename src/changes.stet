@@ -2,7 +2,7 @@
 // doesn't listen for events, so it makes no difference whether a change came before it or during
 // it.
 
-pub type Topic = queue | player
+pub type Topic = queue | player | shuffle
 
 // The version goes up by one with each change.
 pub type ChangeLog { pub readonly version: Size = 0, last_changes: Map<Topic, Size> = Map() }

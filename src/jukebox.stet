@@ -4,10 +4,7 @@ import ./player { Command, Player }
 import ./queue { Person }
 import ./refusal { Refusal }
 
-pub type Jukebox {
-  pub readonly player: Player = player.new(),
-  pub readonly log: ChangeLog = changes.new_log(),
-}
+pub type Jukebox { pub readonly player: Player, pub readonly log: ChangeLog = changes.new_log() }
   // Whatever changes is given a version newer than any that a caller has seen, and whatever doesn't
   // keeps the version that it had.
   claim every method {
@@ -24,13 +21,14 @@ spec fn differs(topic: Topic, before: Player, after: Player) -> Bool {
   match topic {
     :queue => before.queue.entries != after.queue.entries
     :player => before.playback != after.playback
+    :shuffle => before.is_shuffled != after.is_shuffled
   }
 }
 
 // `index` is the place in its list of the command that was refused, from 0.
 pub data Refused { index: Size, reason: Refusal }
 
-pub fn new() -> Jukebox { Jukebox {} }
+pub fn new(seed: u64) -> Jukebox { Jukebox { player: player.new(seed) } }
 
 // Runs the commands in order, and returns the ids of the entries that they added.
 pub fn Jukebox.run(edit self, commands: [Command], caller: Person?, now: MonotonicTime) -> List<Int>
@@ -63,6 +61,7 @@ fn Jukebox.commit(edit self, take draft: Player) {
   var topics = List<Topic>()
   if draft.queue.entries != @player.queue.entries { topics.push(:queue) }
   if draft.playback != @player.playback { topics.push(:player) }
+  if draft.is_shuffled != @player.is_shuffled { topics.push(:shuffle) }
   @log.record(topics)
   @player = draft
 }

@@ -80,7 +80,7 @@ test "the clock runs through the queue, and edits don't restart the current trac
     expect send("a", "add t3 1\nmove e1 1\nremove e1\nstatus\n")
       == "added\te3\nok\nok\nok\n"
         + "state\tplaying\ncurrent\te1\tann\tt2\t214\tPaper Jam\tToner Low\nelapsed\t100\n"
-        + "version\t6\nok\n"
+        + "shuffle\toff\nversion\t6\nok\n"
 
     wait(120s)
     expect status("current") == "e3\tann\tt3\t243\tPaper Jam\tDuplex Heart"
@@ -209,12 +209,11 @@ test "the end of a track wakes a waiter, even one that followed a pause" {
   with_server(() => {
     _ = send("a", "name ann\nadd t59\nplay\npause\n")
     wait(1m)
+    resumed = checkpoint()
     _ = send("a", "play\n")
     _ = send("w", "wait\n")
-    wait(18s)
-    expect receive("w") == ""
-    wait(1s)
-    expect receive("w") == "changed\tplayer\nversion\t5\nok\n"
+    expect write_bytes("w", "", 1m).bytes() == "changed\tplayer\nversion\t5\nok\n"
+    expect 20_000 <= checkpoint().at - resumed.at <= 20_200
   })
 }
 
@@ -235,6 +234,28 @@ test "a change that races with the start of a wait is reported to every waiter" 
     }))
 
     for i in [0, 2, 3] { expect answers[i] == "changed\tqueue\nversion\t1\nok\n" }
+  })
+}
+
+test "shuffle takes turns as tracks end, and switching it is reported" {
+  with_server(() => {
+    _ = send("w", "wait shuffle\n")
+    _ = send("a", "name ann\nadd t1\nadd t2\nadd t6\nname bob\nadd t11\nadd t12\nadd t16\n")
+    expect send("a", "play\nshuffle on\n") == "ok\nok\n"
+    expect receive("w") == "changed\tshuffle\nversion\t8\nok\n"
+    expect status("shuffle") == "on"
+
+    var owners = List<Text>(), tracks = Set<Text>()
+    for _ in 0..6 {
+      current = status("current") else panic("the player stopped")
+      [_, owner, track, seconds, ..] = current.split('\t').list() else panic("the row is too short")
+      owners.push(owner)
+      tracks.add(track)
+      wait(Duration.from_seconds(seconds.to_int() else panic("the length isn't a number")))
+    }
+
+    expect owners.join(" ") == "ann bob ann bob ann bob" and tracks.size == 6
+    expect send("b", "shuffle off\n") == "ok\n" and status("shuffle") == "off"
   })
 }
 

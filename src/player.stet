@@ -1,7 +1,9 @@
 // The player: a queue and a playback clock. Its rules are given the time, and use no port.
+import random
 import ./catalog
 import ./queue { Edit, Entry, Person, Queue }
 import ./refusal { Refusal }
+import ./shuffle { History }
 
 // Playback holds its own copy of the entry, so a track plays on even if it leaves the queue.
 pub type Playback =
@@ -14,13 +16,17 @@ pub type Command =
   | play
   | pause
   | skip(only_id: Int?)  // With an id, two people who skip the same track don't skip two.
+  | set_shuffle(is_on: Bool)
 
 pub type Player {
   pub readonly queue: Queue = queue.new(),
   pub readonly playback: Playback = :stopped,
+  pub readonly is_shuffled: Bool = false,
+  pub readonly history: History = shuffle.new_history(),
+  rng: random.Rng,
 }
 
-pub fn new() -> Player { Player {} }
+pub fn new(seed: u64) -> Player { Player { rng: random.new(seed) } }
 
 pub fn Playback.current(self) -> Entry? {
   match self {
@@ -45,6 +51,11 @@ pub fn Player.apply(edit self, command: Command, caller: Person?, now: Monotonic
     @playback.current() == (old @playback).current()
   }
 
+  // Neither an edit nor switching shuffle off and on makes the player forget what has played.
+  claim if command is :change_queue(_) | :set_shuffle(_) | :pause {
+    identical(@history, old @history)
+  }
+
   // Nothing but an edit changes the entries.
   claim if command is not :change_queue(_) { @queue.entries == (old @queue).entries }
 
@@ -53,6 +64,7 @@ pub fn Player.apply(edit self, command: Command, caller: Person?, now: Monotonic
     :play => @play(now)
     :pause => if @playback is :playing(entry, since) { @playback = :paused(entry, now - since) }
     :skip(only_id) => @skip(only_id, now)
+    :set_shuffle(is_on) => @is_shuffled = is_on
   }
 
   none
@@ -65,9 +77,7 @@ pub fn Player.catch_up(edit self, now: MonotonicTime) {
   claim if not (old self).has_track_ended(now) { identical(self, old self) }
   claim not @has_track_ended(now)
 
-  while @playback.ends_at() is some(end) and end <= now {
-    @playback = if @start_next() is some(entry) { :playing(entry, end) } else { :stopped }
-  }
+  while @playback.ends_at() is some(end) and end <= now { @start_next(end) }
 }
 
 pub fn Player.has_track_ended(self, now: MonotonicTime) -> Bool {
@@ -76,10 +86,8 @@ pub fn Player.has_track_ended(self, now: MonotonicTime) -> Bool {
 
 fn Player.play(edit self, now: MonotonicTime) {
   match @playback {
-    :stopped => {
-      first = @start_next() else fail Refusal.queue_empty
-      @playback = :playing(first, now)
-    }
+    :stopped if @queue.entries.is_empty() => fail Refusal.queue_empty
+    :stopped => @start_next(now)
     :paused(entry, elapsed) => @playback = :playing(entry, now - elapsed)
     :playing(_, _) => {}
   }
@@ -88,15 +96,32 @@ fn Player.play(edit self, now: MonotonicTime) {
 fn Player.skip(edit self, only_id: Int?, now: MonotonicTime) {
   current = @playback.current() else fail Refusal.not_playing
   if only_id is some(id) and id != current.id { fail Refusal.not_playing }
-  @playback = match @start_next() {
-    none => :stopped
-    some(entry) if @playback is :paused(_, _) => :paused(entry, 0s)
-    some(entry) => :playing(entry, now)
-  }
+  @start_next(now)
 }
 
-// Every track that plays is chosen here. Returns none if the queue is empty.
-fn Player.start_next(edit self) -> Entry? {
-  if @queue.entries.is_empty() { return none }
-  @queue.start(@queue.next_in_order())
+// Every track that plays is chosen here. A paused player stays paused.
+fn Player.start_next(edit self, now: MonotonicTime) {
+  spec queued = (old @queue).entries
+  claim (@playback is :stopped) == queued.is_empty()
+  claim @queue.entries == queued
+  claim if @playback.current() is some(entry) { @history.is_after(old @history, queued, entry) }
+  claim if old @is_shuffled and @playback.current() is some(entry) {
+    (old @history).is_fair(queued, entry)
+  }
+
+  if @queue.entries.is_empty() {
+    @playback = :stopped
+    return
+  }
+
+  position = if @is_shuffled { @next_shuffled() } else { @queue.next_in_order() }
+  entry = @queue.start(position)
+  @history.record(@queue.entries, entry)
+  @playback = if @playback is :paused(_, _) { :paused(entry, 0s) } else { :playing(entry, now) }
+}
+
+fn Player.next_shuffled(edit self) -> Size {
+  choices = @history.choices(@queue.entries)
+  choice = choices[@rng.below(choices.size)]
+  @queue.entries.find(choice) else panic("shuffle only chooses what's queued")
 }

@@ -9,7 +9,7 @@ fn Player.current_id(self) -> Int? { @playback.current()?.id }
 
 // Entries 1 to 4 last 2, 5, 8 and 20 seconds, and the first has just started.
 fn playing_jingles() -> Player {
-  var player = new()
+  var player = new(1)
   for track in 56..=59 { player.run(:change_queue(:add(track, none))) }
   player.run(:play)
   player
@@ -67,7 +67,30 @@ test "a skip that names an entry only skips that one" {
 }
 
 test "an empty player can't play or skip" {
-  var player = new()
+  var player = new(1)
   expect player.run(:play) fails Refusal.queue_empty
   expect player.run(:skip(none)) fails Refusal.not_playing
+}
+
+test "shuffle finishes the round that was begun in order, even if a song is added again" (
+  seed: u64,
+) {
+  var player = new(seed)
+  for track in [1, 6, 11, 16] { player.run(:change_queue(:add(track, none))) }
+  commands: List<Command> = [
+    :play,
+    :skip(none),
+    :set_shuffle(true),
+    :change_queue(:remove(1)),
+    :change_queue(:add(1, none)),
+  ]
+  for command in commands { player.run(command) }
+
+  var ids = List<Int>()
+  for _ in 0..2 {
+    player.run(:skip(none))
+    ids.push(player.current_id() else panic("the player stopped"))
+  }
+
+  expect ids.sorted() == [3, 4]
 }

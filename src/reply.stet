@@ -25,7 +25,8 @@ pub fn status(jukebox: Jukebox, now: MonotonicTime) -> Text {
     :paused(entry, elapsed) => track_status("paused", entry, elapsed)
   }
 
-  ok(playback + ["version\t{jukebox.log.version}"])
+  shuffle = if jukebox.player.is_shuffled { "on" } else { "off" }
+  ok(playback + ["shuffle\t{shuffle}", "version\t{jukebox.log.version}"])
 }
 
 fn track_status(state: Str, entry: Entry, elapsed: Duration) -> List<Text> {

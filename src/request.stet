@@ -36,6 +36,7 @@ table Verb | usage: Str {
   play     | "play"
   pause    | "pause"
   skip     | "skip [ENTRY]"
+  shuffle  | "shuffle on|off"
   list     | "list"
   end      | "end"
   cancel   | "cancel"
@@ -68,6 +69,8 @@ fn parse_arguments(verb: Verb, arguments: [Str]) -> Request? {
     (:pause, []) => :command(:pause)
     (:skip, []) => :command(:skip(none))
     (:skip, [entry]) => :command(:skip(parse_entry(entry)))
+    (:shuffle, ["on"]) => :command(:set_shuffle(true))
+    (:shuffle, ["off"]) => :command(:set_shuffle(false))
     (:list, []) => :begin_list
     (:end, []) => :end_list
     (:cancel, []) => :cancel_list

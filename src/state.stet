@@ -11,7 +11,7 @@ pub shared port Shared = SharedState<Jukebox>
 // Every change wakes this.
 pub const changed: tasks.Notify = tasks.Notify.new()
 
-pub fn new() -> SharedState<Jukebox> { shared_state.new(jukebox.new()) }
+pub fn new() -> SharedState<Jukebox> { shared_state.new(jukebox.new(Random.bytes(8).load_le64(0))) }
 
 pub fn run(commands: [Command], caller: Person?) -> List<Int> {
   now = catch_up()

@@ -1,0 +1,105 @@
+// The rules of a fair shuffle. It plays the queue in rounds, and chooses one track at a time, so an
+// edit never spoils a plan.
+import ./catalog { Artist, TrackId }
+import ./queue { Entry, Person }
+
+// Anyone whose last turn is longer ago than this counts as new, so that names don't pile up.
+const remembered_turns = 1000
+
+// What has played, whether or not shuffle was on. It's kept by track and by person, and not in the
+// entries, so removing a song and adding it again earns neither a replay nor an early turn.
+pub type History {
+  pub readonly heard: Set<TrackId> = Set(),  // in this round
+  pub readonly previous: TrackId? = none,
+  pub readonly turn_count: Size = 0,
+  last_turns: Map<Person, Size> = Map(),
+}
+  claim every _, turn in @last_turns { turn <= @turn_count }
+
+pub fn new_history() -> History { History {} }
+
+// Turns count from 1, so someone who hasn't had one has waited longest.
+pub fn History.last_turn(self, person: Person) -> Size { @last_turns.get(person) else 0 }
+
+pub fn History.previous_artist(self) -> Artist? { @previous.map(track => catalog.artist_of(track)) }
+
+// Notes that `entry` is starting. If all of `queued` had been heard, it opens a new round.
+pub fn History.record(edit self, queued: [Entry], entry: Entry) {
+  claim @is_after(old self, queued, entry)
+
+  if @is_round_over(queued) { @heard.clear() }
+  @heard.add(entry.track)
+  @previous = entry.track
+  @turn_count += 1
+  @last_turns[entry.owner] = @turn_count
+  oldest = @turn_count - remembered_turns
+  @last_turns.retain((_, turn) => turn > oldest)
+}
+
+// The entries that are still to play in this round, or all of them if the next track opens one.
+pub fn History.unplayed(self, queued: [Entry]) -> List<Entry> {
+  if @is_round_over(queued) { return copy queued }
+  queued.filter(entry => not @heard.has(entry.track))
+}
+
+fn History.is_round_over(self, queued: [Entry]) -> Bool {
+  queued.all(entry => @heard.has(entry.track))
+}
+
+// The entries that shuffle may play next. Each rule only narrows what the one before it left.
+pub fn History.choices(self, queued: [Entry]) -> List<Entry> {
+  claim result.is_empty() == queued.is_empty()
+  claim every choice in result { @is_fair(queued, choice) }
+
+  unplayed = @unplayed(queued)
+  longest_waiting = unplayed.min_by(entry => @last_turn(entry.owner)) else return []
+  turn = @last_turn(longest_waiting.owner)
+  in_turn = unplayed.filter(entry => @last_turn(entry.owner) == turn)
+
+  other_artists = in_turn.filter(entry => @previous_artist() != catalog.artist_of(entry.track))
+  if not other_artists.is_empty() { return other_artists }
+
+  // A new round shouldn't open with the very track that closed the last.
+  other_tracks = in_turn.filter(entry => @previous != entry.track)
+  if other_tracks.is_empty() { in_turn } else { other_tracks }
+}
+
+// Whether `choice` may play next, as the people who queued the other entries would see it.
+pub spec fn History.is_fair(self, queued: [Entry], choice: Entry) -> Bool {
+  queued.has(choice) and every other in queued {
+    // It's no repeat while another track is unheard.
+    (@heard.has(other.track) or not @heard.has(choice.track))
+      and if not @heard.has(other.track) or not @has_unheard(queued) {
+        // Nobody with a track to play has waited longer than its owner.
+        @last_turn(choice.owner) <= @last_turn(other.owner)
+          // It only repeats the artist if everything else in this turn would too.
+          and if @repeats_artist(choice) and @last_turn(other.owner) == @last_turn(choice.owner) {
+            @repeats_artist(other)
+          }
+      }
+  }
+}
+
+// Whether this is what `before` should become when `entry` starts.
+pub spec fn History.is_after(self, before: History, queued: [Entry], entry: Entry) -> Bool {
+  @previous == entry.track
+    // A track stays heard for as long as any queued track isn't.
+    and every track: TrackId {
+      @heard.has(track)
+        == (track == entry.track or (before.heard.has(track) and before.has_unheard(queued)))
+    }
+    // The owner goes to the back of the line, and nobody else moves back.
+    and every other: Person {
+      if other != entry.owner {
+        @last_turn(other) < @last_turn(entry.owner) and @last_turn(other) <= before.last_turn(other)
+      }
+    }
+}
+
+spec fn History.has_unheard(self, queued: [Entry]) -> Bool {
+  any entry in queued { not @heard.has(entry.track) }
+}
+
+spec fn History.repeats_artist(self, entry: Entry) -> Bool {
+  @previous is some(track) and catalog.artist_of(track) == catalog.artist_of(entry.track)
+}

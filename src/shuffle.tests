@@ -1,0 +1,44 @@
+// Tracks 1 to 5 are by one artist, 6 to 10 by the next, and so on.
+fn entries_of(songs: [(Str, Int)]) -> List<Entry> {
+  List.filled_by(songs.size, i => Entry { id: i + 1, owner: songs[i].0, track: songs[i].1 })
+}
+
+// The ids that may play next, after the entries with these ids have played.
+fn choices_after(songs: [(Str, Int)], played: [Int]) -> List<Int> {
+  queued = entries_of(songs)
+  var history = new_history()
+  for id in played { history.record(queued, queued[id - 1]) }
+  history.choices(queued).map(entry => entry.id)
+}
+
+test "people take turns, and one who has run out waits for the next round" {
+  songs = [("ann", 1), ("ann", 6), ("ann", 11), ("bob", 16)]
+  expect choices_after(songs, []) == [1, 2, 3, 4]
+  expect choices_after(songs, [1]) == [4]
+  expect choices_after(songs, [1, 4, 2]) == [3]
+  expect choices_after(songs, [1, 4, 2, 3]) == [4]
+  expect choices_after(songs, [1, 4, 2, 3, 4]) == [1, 2, 3]
+}
+
+test "an artist is only repeated if the turn leaves no choice" {
+  expect choices_after([("ann", 1), ("bob", 2), ("bob", 6)], [1]) == [3]
+  expect choices_after([("ann", 1), ("bob", 2), ("cat", 6)], [1]) == [3]
+  expect choices_after([("ann", 1), ("ann", 6), ("bob", 2)], [1]) == [3]
+}
+
+test "a new round opens with another track, if there is one" {
+  expect choices_after([("ann", 1), ("ann", 2)], [1, 2]) == [1]
+  expect choices_after([("ann", 1)], [1]) == [1]
+  expect choices_after([], []).is_empty()
+}
+
+test "a song that's queued twice plays once in a round" {
+  expect choices_after([("ann", 1), ("bob", 1), ("ann", 2)], [1]) == [3]
+}
+
+test "only the last thousand turns are remembered" {
+  var history = new_history()
+  for i in 0..1001 { history.record([], Entry { id: i, track: 1, owner: "p{i}" }) }
+  expect history.last_turns.size == 1000
+  expect history.last_turn("p0") == 0 and history.last_turn("p1") == 2
+}
