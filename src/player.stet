@@ -4,6 +4,7 @@ import ./catalog
 import ./queue { Edit, Entry, Person, Queue }
 import ./refusal { Refusal }
 import ./shuffle { History }
+import ./spacing
 
 // Playback holds its own copy of the entry, so a track plays on even if it leaves the queue.
 pub type Playback =
@@ -121,7 +122,8 @@ fn Player.start_next(edit self, now: MonotonicTime) {
 }
 
 fn Player.next_shuffled(edit self) -> Size {
-  choices = @history.choices(@queue.entries)
-  choice = choices[@rng.below(choices.size)]
+  var choices = @history.choices(@queue.entries)
+  @rng.shuffle(edit choices)
+  choice = spacing.best_choice(@history, @queue.entries, choices)
   @queue.entries.find(choice) else panic("shuffle only chooses what's queued")
 }

@@ -1,0 +1,74 @@
+import random
+
+// Plays one round, and returns how often an artist followed themselves.
+fn clashes_in_round(queued: [Entry], seed: u64) -> Int {
+  var history = shuffle.new_history(), rng = random.new(seed), clashes = 0
+  for _ in queued {
+    var choices = history.choices(queued)
+    rng.shuffle(edit choices)
+    entry = best_choice(history, queued, choices)
+    if history.previous_artist() == catalog.artist_of(entry.track) { clashes += 1 }
+    history.record(queued, entry)
+  }
+
+  clashes
+}
+
+// Gives each (person, artist) a track of its own. An artist has five, and any more are left out.
+fn entries_of(songs: [(Int, Int)]) -> List<Entry> {
+  var entries = List<Entry>(), used = [0; 12]
+  for (person, artist) in songs {
+    if used[artist] == 5 { continue }
+    used[artist] += 1
+    entries.push(Entry { id: entries.size, track: artist * 5 + used[artist], owner: "p{person}" })
+  }
+
+  entries
+}
+
+// Tries every order in which people take turns. `played` is in the order of play.
+fn can_be_separated(played: [Entry], left: [Entry]) -> Bool {
+  left.is_empty() or left.any(entry => {
+    is_in_turn = left.all(other => last_play(played, entry.owner) <= last_play(played, other.owner))
+    is_clash = played.last() is some(last) and (last.track - 1) / 5 == (entry.track - 1) / 5
+    is_in_turn
+      and not is_clash
+      and can_be_separated(played + [entry], left.filter(other => other != entry))
+  })
+}
+
+fn last_play(played: [Entry], person: Person) -> Int {
+  played.find_last_where(entry => entry.owner == person) else -1
+}
+
+test "a lone track is saved to come between two by one artist" (seed: u64) {
+  expect clashes_in_round(entries_of([(0, 0), (0, 0), (0, 1)]), seed) == 0
+}
+
+test "a choice leaves room for someone who only has one artist" (seed: u64) {
+  songs = [(0, 0), (0, 1), (0, 2), (1, 0), (1, 0)]
+  expect clashes_in_round(entries_of(songs), seed) == 0
+}
+
+test "in a small queue, artists are separated whenever any fair order does it" (seed: u64) {
+  var rng = random.new(seed)
+  for _ in 0..20 {
+    queued = entries_of(List.filled_by(rng.between(2, 9), _ => (rng.below(3), rng.below(3))))
+    expect (clashes_in_round(queued, seed) == 0) == can_be_separated([], queued)
+  }
+}
+
+test "one person's queue has the fewest clashes possible, however long it is" (seed: u64) {
+  var rng = random.new(seed)
+  artist_count = rng.between(1, 12)
+  queued = entries_of(List.filled_by(rng.between(1, 99), _ => (0, rng.below(artist_count))))
+  most =
+    Artist.all.map(artist => queued.count(entry => catalog.artist_of(entry.track) == artist)).max()
+  expect clashes_in_round(queued, seed)
+    == max(0, 2 * (most else panic("no artists")) - queued.size - 1)
+}
+
+test "the whole catalog, dealt among four people, plays without a clash" (seed: u64) {
+  var rng = random.new(seed)
+  expect clashes_in_round(entries_of(List.filled_by(60, i => (rng.below(4), i / 5))), seed) == 0
+}
