@@ -13,6 +13,8 @@ fn main() {
   if Exec.stream(server, :output)?.next() is none { panic("the server didn't start") }
 
   track_end_reaches_half_closed_waiter(port)
+  one_change_wakes_many_waiters(port)
+  largest_requests(port)
 
   // A shutdown ends that kind of wait too.
   sleeper = half_closed(port, "wait queue\n")
@@ -28,6 +30,36 @@ fn track_end_reaches_half_closed_waiter(port: net.Port) {
   check(ask(client, "list\nadd t56\nadd t1\nplay\nend\n"), "added\te1\nadded\te2\nok\n")
   check(read_reply(half_closed(port, "wait since 1\n")), "changed\tplayer\nversion\t2\nok\n")
   if Clock.monotonic() - began < 2s { panic("a track of two seconds ended early") }
+}
+
+fn one_change_wakes_many_waiters(port: net.Port) {
+  var waiters = List<net.Conn>()
+  for _ in 0..300 { waiters.push(connect(port)) }
+  for waiter in waiters { waiter.add("wait shuffle\n".bytes) }
+  check(ask(connect(port), "shuffle on\n"), "ok\n")
+  for waiter in waiters {
+    check(read_reply(waiter), "changed\tshuffle\nversion\t3\nok\n")
+  }
+}
+
+// A full queue with an owner for each entry, and mostly one artist, is the most work for shuffle.
+fn largest_requests(port: net.Port) {
+  client = connect(port)
+  check(ask(client, "clear\n"), "ok\n")
+  for i in 0..1000 {
+    check(ask(client, "name {i.zero_pad(64)}\n"), "ok\n")
+    track = if i < 60 { i + 1 } else { i % 5 + 1 }
+    check(ask(client, "add t{track}\n"), "added\te{i + 3}\nok\n")
+  }
+
+  check(ask(client, "add t1\n"), "error queue-full: the queue holds at most 1000 entries\n")
+  if ask(client, "queue\n").lines().size != 1001 { panic("the queue isn't all there") }
+  if ask(client, "search{" e".repeat(509)}\n").lines().size < 2 { panic("nothing was found") }
+  for command in ["move e1002 1\nmove e1002 1000\n", "skip\nskip\n"] {
+    began = Clock.monotonic()
+    check(ask(client, "list\n{command.repeat(1000)}end\n"), "ok\n")
+    Log.line("the longest list took {Clock.monotonic() - began}")
+  }
 }
 
 // Sends a request and then closes the sending side, as `echo wait | nc -N` does.
