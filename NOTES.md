@@ -23,3 +23,17 @@ SPEC.md is a short brief. These are the readings that were chosen, and the owner
 5. My list of edits happens all at once, or, if it fails, changes nothing.
 6. A change made just before I begin waiting is still reported.
 7. An edit never loses, doubles or reorders the entries that it doesn't name.
+
+## Other rules
+- A track counts as played as soon as it starts, even if it's skipped, and even with shuffle off.
+- Removing a song and adding it again doesn't make it unplayed, or move its owner up the line.
+- Someone who hasn't had a turn in the last 1000 tracks counts as new, and goes before the rest.
+- Someone who has run out of tracks sits out the rest of the round.
+- If shuffle has to repeat an artist at the start of a round, it picks another track if it can.
+- With shuffle off, play goes on from the current entry's place, even if it has been moved. If it has
+  been removed, play goes on from where it was.
+- `play` while playing, and `pause` while paused or stopped, succeed and change nothing.
+- A command or a list that leaves things as they were isn't a change, and wakes nobody.
+- A caller is told of its own changes too.
+- Versions start again from 0 when the server restarts. A `since` that's ahead of it is refused.
+- A last line with no line ending isn't run.

@@ -1,6 +1,101 @@
 # Office Music Queue
 
-A TCP control server for a simulated music player that coworkers share.
+A TCP control server for a simulated music player that coworkers share. It has a made-up catalog of
+60 tracks, one queue, a playback clock and a fair shuffle. Everything is kept in memory.
 
     stet build
     tmp/main --listen 127.0.0.1:6600
+
+There's no sign-in, so listen only where everyone who can connect is trusted. To try it from bash:
+
+    exec 3<>/dev/tcp/127.0.0.1/6600
+    printf '%s\n' 'name ann' 'search rain okafor' list 'add t12' 'add t56' play end wait >&3
+    head -n 12 <&3
+
+That prints the following, with tabs between the fields:
+
+    music-queue	0
+    ok
+    track	t12	289	Mira Okafor	Rain on the Skylight
+    track	t13	231	Mira Okafor	Last Train Home
+    ok
+    added	e1
+    added	e2
+    ok
+    changed	queue
+    changed	player
+    version	1
+    ok
+
+## The protocol
+The server greets a caller with `music-queue VERSION`. A request is a line of words, and blank lines
+are ignored. Its reply is any number of rows, and then `ok` or `error CODE: message`.
+
+A track in the catalog is written like `t12`, and an entry in the queue like `e3`. An entry keeps its
+id when it's moved. Positions count from 1.
+
+| Command | What it does | Rows in the reply |
+|-|-|-|
+| `name NAME` | Says who you are, which `add` needs. Case is ignored | |
+| `search [WORD...]` | Finds tracks with every word in their artist or title | `track TRACK SECONDS ARTIST TITLE` |
+| `queue` | Lists the queue | `entry POSITION ENTRY OWNER TRACK SECONDS ARTIST TITLE` |
+| `status` | Shows the player | `state playing\|paused\|stopped`, `current ENTRY OWNER TRACK SECONDS ARTIST TITLE` and `elapsed SECONDS` unless it's stopped, `shuffle on\|off`, `version VERSION` |
+| `add TRACK [POSITION]` | Enqueues a track, by default at the end | `added ENTRY` |
+| `move ENTRY POSITION`, `remove ENTRY`, `clear` | Edit the queue | |
+| `play`, `pause` | Start and hold the clock | |
+| `skip [ENTRY]` | Goes to the next track. With an entry, only if that's the current one | |
+| `shuffle on\|off` | Switches shuffle | |
+| `list`, then `end` or `cancel` | List mode | `added ENTRY` for each `add` |
+| `wait [TOPIC...] [since VERSION]` | Wait mode | `changed TOPIC` for each, `version VERSION` |
+| `ping` | Does nothing | |
+
+Entries stay in the queue once they've played. After the last comes the first, and the player only
+stops when a track ends, or is skipped, with the queue empty.
+
+**List mode.** After `list`, send any of `add`, `move`, `remove`, `clear`, `play`, `pause`, `skip` and
+`shuffle`. There's no reply until `end`, which runs them as one change, or `cancel`, which drops
+them. If one is refused, nothing changes, and the error says which it was.
+
+**Wait mode.** The topics are `queue`, `player` and `shuffle`, and the default is all three. `wait`
+replies as soon as one has a change that this connection hasn't been told of, even if it came before
+the `wait`. A script that reconnects can pass the last version that it saw as `since`. Sending
+anything else, such as `ping`, ends the wait, so read its reply before you send more.
+
+**Shuffle** leaves the queue's order alone, and plays it in rounds. Each track plays once in a round,
+and one that's added joins the round under way. The turn goes to whoever has waited longest and has a
+track left. Among their tracks, it avoids the artist who has just played, and looks ahead so as not
+to leave one artist's tracks together at the end.
+
+**Errors.** After `no-name`, `no-such-entry`, `no-such-position`, `no-such-version`, `not-playing`,
+`queue-empty` or `queue-full`, the connection stays open. `bad-request` closes it, so that the rest
+of a broken script isn't run. So do `idle`, `busy` and `stopping`.
+
+**Limits.** The queue holds 1000 entries, a list 2000 commands, a line 1024 bytes and a name 64. A
+connection may be silent for 10 minutes, unless it's waiting. A wait has no limit, unless the caller
+has closed its sending side, and then it ends after 10 minutes with no `changed` row.
+
+## What's proved, and what's only tested
+Proved:
+- When the player moves on under shuffle, it doesn't pick a track that has played in this round. A
+  round only ends once every queued track has played, and no edit changes the record of what has.
+- That pick's owner has waited at least as long as anyone else with a track left. It only repeats the
+  artist if all that owner's remaining tracks would.
+- No edit, or list of edits, changes the current track or its clock.
+- A list that fails changes nothing.
+- Every change gives its topic a new version. A wait's news is exactly the topics whose version is
+  newer than the caller was told, and a change isn't counted as told unless it's in that news.
+- Adding, removing or moving an entry leaves the others as they were, and no two entries share an id.
+
+Only tested:
+- That a list which succeeds does what its commands would do one by one, the order of play with
+  shuffle off, and the clock's arithmetic. These are compared with a plain model.
+- Looking ahead. Its search is bounded, so with several people and a long queue it may miss an order
+  that separates every artist. In the tests it never does for up to nine tracks, or for one person.
+- Reading requests, writing replies, waking a waiter, callers who act at once, and shutting down.
+- The 10-minute limit on a half-closed wait is neither proved nor tested.
+
+## The code
+In src/, `main`, `talk`, `waiting` and `state` deal with sockets and the real clock, and `request` and
+`reply` with the protocol's text. The rules use no input or output: `jukebox` runs lists, `player` is
+the playback clock, `queue` has the edits, `shuffle` and `spacing` choose tracks, and `changes` keeps
+the versions. NOTES.md has the rules and the open questions.

@@ -6,6 +6,8 @@ import ./jukebox { Jukebox }
 import ./player { Command }
 import ./queue { Person }
 
+// The queue is a plain List, which each change copies, because edits go by position. At its limit
+// that takes microseconds.
 pub shared port Shared = SharedState<Jukebox>
 
 // Every change wakes this.
