@@ -78,8 +78,8 @@ has closed its sending side, and then it ends after 10 minutes with no `changed`
 Proved:
 - When the player moves on under shuffle, it doesn't pick a track that has played in this round. A
   round only ends once every queued track has played, and no edit changes the record of what has.
-- That pick's owner has waited at least as long as anyone else with a track left. It only repeats the
-  artist if all that owner's remaining tracks would.
+- That pick's owner has waited at least as long as anyone else with a track left, going by the last
+  1000 turns. It only repeats the artist if all that owner's remaining tracks would.
 - No edit, or list of edits, changes the current track or its clock.
 - A list that fails changes nothing.
 - Every change gives its topic a new version. A wait's news is exactly the topics whose version is
@@ -87,8 +87,9 @@ Proved:
 - Adding, removing or moving an entry leaves the others as they were, and no two entries share an id.
 
 Only tested:
-- That a list which succeeds does what its commands would do one by one, the order of play with
-  shuffle off, and the clock's arithmetic. These are compared with a plain model.
+- That a list which succeeds does what its commands would do one by one, that a skip or a track's
+  end moves the player on just once, the order of play with shuffle off, and the clock's arithmetic.
+  These are compared with a plain model.
 - Looking ahead. Its search is bounded, so with several people and a long queue it may miss an order
   that separates every artist. In the tests it never does for up to nine tracks, or for one person.
 - Reading requests, writing replies, waking a waiter, callers who act at once, and shutting down.

@@ -88,11 +88,18 @@ pub spec fn History.is_after(self, before: History, queued: [Entry], entry: Entr
       @heard.has(track)
         == (track == entry.track or (before.heard.has(track) and before.has_unheard(queued)))
     }
-    // The owner goes to the back of the line, and nobody else moves back.
-    and every other: Person {
-      if other != entry.owner {
-        @last_turn(other) < @last_turn(entry.owner) and @last_turn(other) <= before.last_turn(other)
-      }
+    // The owner goes to the back of the line, and everyone else keeps their last turn until it's
+    // 1000 turns old.
+    and @turn_count == before.turn_count + 1
+    and every person: Person {
+      @last_turn(person)
+        == if person == entry.owner {
+          @turn_count
+        } else if @turn_count - before.last_turn(person) < 1000 {
+          before.last_turn(person)
+        } else {
+          0
+        }
     }
 }
 

@@ -87,7 +87,7 @@ fn next_songs(songs: [Song], previous: Artist) -> List<Song> {
 
 // What's left of the round once `played` has had its turn.
 fn songs_after(songs: [Song], played: Song) -> List<Song> {
-  latest_turn = songs.map(song => song.last_turn).max() else played.last_turn
+  latest_turn = songs.map(song => song.last_turn).max() else panic("`played` is among the songs")
   var rest = songs.filter(song => song.track != played.track)
   for edit song in rest {
     if song.owner == played.owner { song.last_turn = latest_turn + 1 }
