@@ -93,7 +93,7 @@ Only tested:
 - Looking ahead. Its search is bounded, so with several people and a long queue it may miss an order
   that separates every artist. In the tests it never does for up to nine tracks, or for one person.
 - Reading requests, writing replies, waking a waiter, callers who act at once, and shutting down.
-- The 10-minute limit on a half-closed wait is neither proved nor tested.
+- The 10-minute limit on a half-closed wait, by the script in slow/.
 
 ## The code
 In src/, `main`, `talk`, `waiting` and `state` deal with sockets and the real clock, and `request` and
