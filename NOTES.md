@@ -35,5 +35,7 @@ SPEC.md is a short brief. These are the readings that were chosen, and the owner
 - `play` while playing, and `pause` while paused or stopped, succeed and change nothing.
 - A command or a list that leaves things as they were isn't a change, and wakes nobody.
 - A caller is told of its own changes too.
+- A wait ends at the first byte of the next request. Whitespace before that is dropped, and doesn't
+  count toward a line's limit.
 - Versions start again from 0 when the server restarts. A `since` that's ahead of it is refused.
 - A last line with no line ending isn't run.

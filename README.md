@@ -59,7 +59,8 @@ them. If one is refused, nothing changes, and the error says which it was.
 **Wait mode.** The topics are `queue`, `player` and `shuffle`, and the default is all three. `wait`
 replies as soon as one has a change that this connection hasn't been told of, even if it came before
 the `wait`. A script that reconnects can pass the last version that it saw as `since`. Sending
-anything else, such as `ping`, ends the wait, so read its reply before you send more.
+another request, such as `ping`, ends the wait, so read its reply before you send more. A blank line
+doesn't end it.
 
 **Shuffle** leaves the queue's order alone, and plays it in rounds. Each track plays once in a round,
 and one that's added joins the round under way. The turn goes to whoever has waited longest and has a

@@ -226,6 +226,27 @@ test "a failed list wakes nobody, and another command ends a wait" {
   })
 }
 
+test "a blank line doesn't end a wait, however it arrives" {
+  pieces: List<Text> =
+    each(["wait\n\n"], ["wait\n", " \t\r\n\n"], ["wait\r\n\r", "\n"], ["wait\n "])
+  with_server(() => {
+    for piece in pieces { expect send("w", piece) == "" }
+    wait(1h, jumps: 10)
+    expect receive("w") == ""
+    _ = send("a", "shuffle on\n")
+    expect receive("w") == "changed\tshuffle\nversion\t1\nok\n"
+    expect send("w", "ping\n") == "ok\n"
+  })
+}
+
+test "a line that follows blank ones ends a wait, and is answered after it" {
+  (line, answer) = each(("  ping", "ok\n"), ("dance", "error bad-request: unknown command\n"))
+  with_server(() => {
+    expect send("w", "wait\n\n") == ""
+    expect send("w", "\n{line}\n") == "version\t0\nok\n{answer}"
+  })
+}
+
 test "a change that races with the start of a wait is reported to every waiter" {
   with_server(() => {
     for i in 0..4 { _ = send("caller-{i}", "name p{i}\n") }
@@ -285,11 +306,12 @@ test "a shutdown doesn't wait for a caller that's idle, waiting or partway throu
   with_server(() => {
     expect send("b", "wait\n") == "" and send("c", "list\nclear\n") == ""
     expect send("a", "ping\n") == "ok\n"
+    expect send("d", "wait\n") == "" and send("d", "\n") == ""
     since = checkpoint()
     send_sigterm()
     expect since.exit_codes() == [0]
     expect checkpoint().at - since.at < 1000
-    for name in ["a", "b", "c"] {
+    for name in ["a", "b", "c", "d"] {
       expect receive(name) == "error stopping: the server is shutting down\n"
     }
   })

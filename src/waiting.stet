@@ -8,7 +8,7 @@ import ./state
 // Only a write can tell, so after this long it's sent a reply with no news.
 const half_closed_timeout = 10m
 
-// Sleeps until one of the topics has news or the caller sends something, and returns the reply.
+// Sleeps until one of the topics has news or the caller begins a request, and returns the reply.
 pub fn wait(
   edit connection: Connection,
   edit watcher: Watcher,
@@ -20,18 +20,28 @@ pub fn wait(
     watcher.set_seen(topics, version)
   }
 
-  connection.mark_idle()  // A shutdown doesn't wait for a sleeper.
-  _ = connection.wait_for_input_or(
-    state.changed,
-    forever,
-    () => has_news(watcher, topics),
-  ) catch :closed {
+  sleep(edit connection, watcher, topics) catch :closed {
     wait_half_closed(edit connection, watcher, topics)
-    :timed_out
   }
 
   log = state.change_log()
   reply.news(watcher.take_news(log, topics), log.version)
+}
+
+fn sleep(edit connection: Connection, watcher: Watcher, topics: [Topic]) {
+  loop {
+    skip_whitespace(edit connection)
+    connection.mark_idle()  // A shutdown doesn't wait for a sleeper.
+    if connection.buffered_size() > 0 or has_news(watcher, topics) { return }
+    _ = connection.wait_for_input_or(state.changed, forever, () => has_news(watcher, topics))
+  }
+}
+
+// Drops blank lines, or as much of one as has arrived. Unlike `skip`, a read lets other tasks run,
+// so a flood of them holds nobody up.
+fn skip_whitespace(edit connection: Connection) {
+  size = connection.buffered_size() - connection.buffered().trim_start().size
+  _ = connection.read_exact(size)
 }
 
 // This kind of wait doesn't notice a shutdown, so it looks for one every second.

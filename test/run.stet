@@ -28,7 +28,11 @@ fn track_end_reaches_half_closed_waiter(port: net.Port) {
   check(ask(client, "name ann\n"), "ok\n")
   began = Clock.monotonic()
   check(ask(client, "list\nadd t56\nadd t1\nplay\nend\n"), "added\te1\nadded\te2\nok\n")
-  check(read_reply(half_closed(port, "wait since 1\n")), "changed\tplayer\nversion\t2\nok\n")
+  waiters = [half_closed(port, "wait since 1\n"), half_closed(port, "wait since 1\n\n")]
+  for waiter in waiters {
+    check(read_reply(waiter), "changed\tplayer\nversion\t2\nok\n")
+  }
+
   if Clock.monotonic() - began < 2s { panic("a track of two seconds ended early") }
 }
 

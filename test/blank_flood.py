@@ -1,0 +1,47 @@
+#!/usr/bin/env python3
+# A caller that floods its wait with blank lines holds nobody else up, and is still told of a change.
+import os
+import socket
+import subprocess
+import threading
+import time
+
+port = int(os.environ["PORT"])
+flood_seconds = 4
+
+
+def connect():
+    caller = socket.create_connection(("127.0.0.1", port), timeout=30)
+    replies = caller.makefile("rb")
+    assert replies.readline() == b"music-queue\t0\n"
+    return caller, replies
+
+
+def flood(caller):
+    end = time.monotonic() + flood_seconds
+    while time.monotonic() < end:
+        caller.sendall(b"\n" * (1 << 20))
+
+
+server = subprocess.Popen(
+    [os.environ["PROGRAM"], "--listen", f"127.0.0.1:{port}"], stdout=subprocess.PIPE
+)
+try:
+    server.stdout.readline()
+    waiter, news = connect()
+    other, replies = connect()
+    waiter.sendall(b"wait\n")
+    flooding = threading.Thread(target=flood, args=[waiter])
+    flooding.start()
+    while flooding.is_alive():
+        began = time.monotonic()
+        other.sendall(b"ping\n")
+        assert replies.readline() == b"ok\n"
+        assert time.monotonic() - began < flood_seconds / 2, "the flood held another caller up"
+        time.sleep(0.01)
+
+    other.sendall(b"shuffle on\n")
+    assert [news.readline() for _ in range(3)] == [b"changed\tshuffle\n", b"version\t1\n", b"ok\n"]
+finally:
+    server.terminate()
+    server.wait()
