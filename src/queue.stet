@@ -30,6 +30,9 @@ pub type Queue {
     every j in 0..i { @entries[i].id != @entries[j].id }
   }
 
+  // No id is used again, since `add` takes `next_id`.
+  claim every method { @next_id >= old @next_id }
+
 pub fn new() -> Queue { Queue {} }
 
 // The position that plays next when shuffle is off. After the last entry comes the first.
@@ -46,6 +49,21 @@ pub fn Queue.start(edit self, position: Size) -> Entry {
 
 // Returns the id of the entry that was added, if any.
 pub fn Queue.apply(edit self, change: Edit, caller: Person?) -> Int? fails Refusal {
+  claim if (old self).refusal(change, caller) is some(reason) {
+    fails actual and actual == reason and identical(self, old self)
+  } else {
+    succeeds and @is_after(old self, change, caller, result)
+  }
+
+  // The entries that an edit doesn't name are all still there, once each and in the same order.
+  claim if succeeds {
+    match change {
+      :add(_, _) => result is some(id) and others(@entries, id) == old @entries
+      :remove(id) | :move(id, _) => others(@entries, id) == others(old @entries, id)
+      :clear => true
+    }
+  }
+
   match change {
     :add(track, position) => {
       owner = caller else fail Refusal.no_name
@@ -114,5 +132,45 @@ fn Queue.move(edit self, id: Int, position: Size) fails Refusal {
 }
 
 fn Queue.position_of(self, id: Int) -> Size? { @entries.find_where(entry => entry.id == id) }
+
+// Why this edit has to be refused, or none if it has to be made.
+pub spec fn Queue.refusal(self, change: Edit, caller: Person?) -> Refusal? {
+  match change {
+    :add(_, _) if caller is none => :no_name
+    :add(_, _) if @entries.size == 1000 => :queue_full
+    :add(_, some(position)) if position > @entries.size => :no_such_position
+    :remove(id) | :move(id, _) if @entries.all(entry => entry.id != id) => :no_such_entry
+    :move(_, position) if position >= @entries.size => :no_such_position
+    else => none
+  }
+}
+
+// Whether this is what `before` should become by this edit, which returned `added_id`.
+pub spec fn Queue.is_after(
+  self,
+  before: Queue,
+  change: Edit,
+  caller: Person?,
+  added_id: Int?,
+) -> Bool {
+  (added_id is not none) == (change is :add(_, _)) and match change {
+    :add(track, place) => {
+      position = place else before.entries.size
+      id = before.next_id
+      added_id == id
+        and @next_id > id
+        and caller is some(owner)
+        and position <= before.entries.size
+        and @entries
+          == before.entries[..position] + [Entry { id, track, owner }] + before.entries[position..]
+    }
+    :remove(id) => @entries == others(before.entries, id)
+    :move(id, position) => @entries.get(position) is some(moved)
+      and moved.id == id
+      and before.entries.has(moved)
+      and others(@entries, id) == others(before.entries, id)
+    :clear => @entries.is_empty()
+  }
+}
 
 spec fn others(entries: [Entry], id: Int) -> [Entry] { entries.filter(entry => entry.id != id) }
