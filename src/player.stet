@@ -44,6 +44,12 @@ pub fn Playback.ends_at(self) -> MonotonicTime? {
 
 // Returns the id of the entry that was added, if any. Call `catch_up` first.
 pub fn Player.apply(edit self, command: Command, caller: Person?, now: MonotonicTime) -> Int? {
+  claim if (old self).refusal(command, caller) is some(reason) {
+    fails actual and actual == reason and identical(self, old self)
+  } else {
+    succeeds and @is_after(old self, command, caller, now, result)
+  }
+
   // Editing the queue leaves the current track, and its clock, exactly as they were.
   claim if command is :change_queue(_) { @playback == old @playback }
 
@@ -102,13 +108,7 @@ fn Player.skip(edit self, only_id: Int?, now: MonotonicTime) {
 
 // Every track that plays is chosen here. A paused player stays paused.
 fn Player.start_next(edit self, now: MonotonicTime) {
-  spec queued = (old @queue).entries
-  claim (@playback is :stopped) == queued.is_empty()
-  claim @queue.entries == queued
-  claim if @playback.current() is some(entry) { @history.is_after(old @history, queued, entry) }
-  claim if old @is_shuffled and @playback.current() is some(entry) {
-    (old @history).is_fair(queued, entry)
-  }
+  claim @has_moved_on(old self, now)
 
   if @queue.entries.is_empty() {
     @playback = :stopped
@@ -126,4 +126,56 @@ fn Player.next_shuffled(edit self) -> Size {
   @rng.shuffle(edit choices)
   choice = spacing.best_choice(@history, @queue.entries, choices)
   @queue.entries.find(choice) else panic("shuffle only chooses what's queued")
+}
+
+// Why this command has to be refused, or none if it has to be carried out.
+pub spec fn Player.refusal(self, command: Command, caller: Person?) -> Refusal? {
+  match (command, @playback) {
+    (:change_queue(change), _) => @queue.refusal(change, caller)
+    (:play, :stopped) if @queue.entries.is_empty() => :queue_empty
+    (:skip(_), :stopped) => :not_playing
+    (:skip(some(id)), :playing(entry, _) | :paused(entry, _)) if entry.id != id => :not_playing
+    else => none
+  }
+}
+
+// Whether this is what `before` should become by this command, which returned `added_id`.
+pub spec fn Player.is_after(
+  self,
+  before: Player,
+  command: Command,
+  caller: Person?,
+  now: MonotonicTime,
+  added_id: Int?,
+) -> Bool {
+  (added_id is none or command is :change_queue(_)) and match (command, before.playback) {
+    (:change_queue(change), _) => @queue.is_after(before.queue, change, caller, added_id)
+      and identical(self, Player { ..before, queue: @queue })
+    (:skip(_), _) | (:play, :stopped) => @has_moved_on(before, now)
+    (:play, :paused(entry, elapsed)) =>
+      identical(self, Player { ..before, playback: :playing(entry, now - elapsed) })
+    (:pause, :playing(entry, since)) =>
+      identical(self, Player { ..before, playback: :paused(entry, now - since) })
+    (:play, :playing(_, _)) | (:pause, _) => identical(self, before)
+    (:set_shuffle(is_on), _) => identical(self, Player { ..before, is_shuffled: is_on })
+  }
+}
+
+// Whether `before` has gone on to just one more track, from its start, or stopped for want of one.
+spec fn Player.has_moved_on(self, before: Player, now: MonotonicTime) -> Bool {
+  queued = before.queue.entries
+  if queued.is_empty() {
+    return identical(self, Player { ..before, playback: :stopped })
+  }
+
+  entry = match (before.playback, @playback) {
+    (:paused(_, _), :paused(entry, elapsed)) if elapsed == 0s => entry
+    (:stopped | :playing(_, _), :playing(entry, since)) if since == now => entry
+    else => return false
+  }
+
+  @queue.is_after_start(before.queue, entry)
+    and @history.is_after(before.history, queued, entry)
+    and @is_shuffled == before.is_shuffled
+    and if before.is_shuffled { before.history.is_fair(queued, entry) }
 }

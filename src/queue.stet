@@ -173,4 +173,12 @@ pub spec fn Queue.is_after(
   }
 }
 
+// Whether this is what `before` should become when `entry` starts to play.
+pub spec fn Queue.is_after_start(self, before: Queue, entry: Entry) -> Bool {
+  @entries == before.entries
+    and @next_id == before.next_id
+    and @started_id == entry.id
+    and @entries.get(@resume_at - 1) == entry
+}
+
 spec fn others(entries: [Entry], id: Int) -> [Entry] { entries.filter(entry => entry.id != id) }
