@@ -52,6 +52,8 @@ pub fn Jukebox.run(edit self, commands: [Command], caller: Person?, now: Monoton
 }
 
 pub fn Jukebox.catch_up(edit self, now: MonotonicTime) {
+  claim @player.has_played_on(old @player, now)
+
   var draft = @player
   draft.catch_up(now)
   @commit(draft)

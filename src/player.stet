@@ -83,11 +83,20 @@ pub fn Player.catch_up(edit self, now: MonotonicTime) {
   // A track that still has time to run is left alone.
   claim if not (old self).has_track_ended(now) { identical(self, old self) }
   claim not @has_track_ended(now)
+  claim @has_played_on(old self, now)
 
-  while @playback.ends_at() is some(end) and end <= now { @start_next(end) }
+  spec var played = Playthrough { states: [self] }
+  while @playback.ends_at() is some(end) and end <= now {
+    invariant played.leads(old self, self, now)
+
+    @start_next(end)
+    spec played = Playthrough { states: played.states + [self] }
+  }
 }
 
 pub fn Player.has_track_ended(self, now: MonotonicTime) -> Bool {
+  claim result == (@playback is :playing(entry, since) and end_of(entry, since) <= now)
+
   @playback.ends_at() is some(end) and end <= now
 }
 
@@ -178,4 +187,29 @@ spec fn Player.has_moved_on(self, before: Player, now: MonotonicTime) -> Bool {
     and @history.is_after(before.history, queued, entry)
     and @is_shuffled == before.is_shuffled
     and if before.is_shuffled { before.history.is_fair(queued, entry) }
+}
+
+// Whether `before` has become this by playing on until `now`, however many tracks that took.
+pub spec fn Player.has_played_on(self, before: Player, now: MonotonicTime) -> Bool {
+  not @has_track_ended(now) and any played: Playthrough { played.leads(before, self, now) }
+}
+
+// The states that a player went through while it was left alone.
+spec data Playthrough { states: List<Player> }
+
+// Whether it leads from `first` to `last`, and each step is a track that ran for its whole length
+// and gave way to the next.
+spec fn Playthrough.leads(self, first: Player, last: Player, now: MonotonicTime) -> Bool {
+  not @states.is_empty()
+    and identical(@states[0], first)
+    and identical(@states[@states.size - 1], last)
+    and every i in 1..@states.size {
+      @states[i - 1].playback is :playing(entry, since)
+        and end_of(entry, since) <= now
+        and @states[i].has_moved_on(@states[i - 1], end_of(entry, since))
+    }
+}
+
+spec fn end_of(entry: Entry, since: MonotonicTime) -> MonotonicTime {
+  since + catalog.track(entry.track).length
 }
