@@ -33,6 +33,13 @@ pub fn new(seed: u64) -> Jukebox { Jukebox { player: player.new(seed) } }
 // Runs the commands in order, and returns the ids of the entries that they added.
 pub fn Jukebox.run(edit self, commands: [Command], caller: Person?, now: MonotonicTime) -> List<Int>
     fails Refused {
+  // A list does just what its commands would do one by one, and only fails if one of them would.
+  claim match one_by_one(old @player, commands, caller, now) {
+    :done(player, ids) => succeeds and identical(@player, player) and result == ids
+    :refused(at, why) => fails Refused { index, reason } and index == at and reason == why
+    :broken => false
+  }
+
   // A list that fails changes nothing.
   claim if fails { identical(self, old self) }
 
@@ -41,8 +48,23 @@ pub fn Jukebox.run(edit self, commands: [Command], caller: Person?, now: Monoton
     @player.playback == (old @player).playback
   }
 
+  // Only a skip cuts a track short.
+  claim if commands.all(command => command is not :skip(_))
+      and (old @player).playback is not :stopped {
+    @player.playback.current() == (old @player).playback.current()
+  }
+
+  // Nobody can make shuffle forget what has played, or whose turn it is, without starting a track.
+  claim if commands.all(command => command is not (:skip(_) | :play)) {
+    identical(@player.history, (old @player).history)
+  }
+
   var draft = @player, added = List<Int>()
   for index, command in commands {
+    invariant one_by_one(old @player, commands[..index], caller, now) is :done(player, ids)
+      and identical(draft, player)
+      and added == ids
+
     added_id = draft.apply(command, caller, now) catch reason { fail Refused { index, reason } }
     if added_id is some(id) { added.push(id) }
   }
@@ -66,4 +88,38 @@ fn Jukebox.commit(edit self, take draft: Player) {
   if draft.is_shuffled != @player.is_shuffled { topics.push(:shuffle) }
   @log.record(topics)
   @player = draft
+}
+
+spec type Outcome =
+  | done(player: Player, added: List<Int>)
+  | refused(index: Int, reason: Refusal)
+  | broken  // A command didn't do what `Player.is_after` says that it should.
+
+// What comes of giving the player each command by itself, up to the first that has to be refused.
+spec fn one_by_one(
+  first: Player,
+  commands: [Command],
+  caller: Person?,
+  now: MonotonicTime,
+) -> Outcome {
+  command = commands.last() else return :done(first, [])
+  earlier = one_by_one(first, commands[..commands.size - 1], caller, now)
+  :done(player, added) = earlier else return earlier
+  if player.refusal(command, caller) is some(reason) { return :refused(commands.size - 1, reason) }
+
+  (next, added_id) = applied(player, command, caller, now) else return :broken
+  if not next.is_after(player, command, caller, now, added_id) { return :broken }
+  :done(next, if added_id is some(id) { added + [id] } else { added })
+}
+
+// `Player.apply`, in a form that a claim can call.
+fn applied(
+  player: Player,
+  command: Command,
+  caller: Person?,
+  now: MonotonicTime,
+) -> (Player, Int?)? {
+  var next = player
+  added_id = next.apply(command, caller, now) catch _ { return none }
+  (next, added_id)
 }
