@@ -1,5 +1,7 @@
 // The rules of a fair shuffle. It plays the queue in rounds, and chooses one track at a time, so an
 // edit never spoils a plan.
+part fairness
+
 import ./catalog { Artist, TrackId }
 import ./queue { Entry, Person }
 

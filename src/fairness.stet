@@ -1,0 +1,62 @@
+// What shuffle's rules add up to over many tracks. The two public lemmas only count plays, as a
+// listener would, so they would catch a rule that was itself unfair.
+part of shuffle
+
+// Tracks that played in a row from one queue, with `histories[i]` just before `plays[i]`.
+pub spec data Run { queued: List<Entry>, plays: List<Entry>, histories: List<History> }
+
+pub spec fn Run.keeps_rules(self) -> Bool {
+  @histories.size == @plays.size + 1 and every i, entry in @plays {
+    @histories[i].is_fair(@queued, entry)
+      and @histories[i + 1].is_after(@histories[i], @queued, entry)
+  }
+}
+
+// From the start of a round, no track ever gets two plays ahead of another.
+pub proof fn no_track_gets_ahead(run: Run, a: Entry, b: Entry) {
+  require run.keeps_rules(), run.queued.has(a), run.queued.has(b)
+  require run.histories[0].heard.is_empty()
+  claim run.plays.count(play => play.track == a.track)
+    <= run.plays.count(play => play.track == b.track) + 1
+
+  earlier_rounds_are_even(run, a, b, run.plays.size)
+}
+
+// If I still have a track to play, nobody gets two turns without my getting one between them.
+pub proof fn nobody_passes_me_twice(run: Run, mine: Entry) {
+  require run.keeps_rules(), run.queued.has(mine), 2 <= run.plays.size <= 1000
+  require run.plays[0].owner == run.plays[run.plays.size - 1].owner
+  require not run.histories[run.plays.size - 1].heard.has(mine.track)
+  claim run.plays.any(play => play.owner == mine.owner)
+
+  if run.plays.all(play => play.owner != mine.owner) {
+    first_owner_stays_behind(run, mine.owner, run.plays.size - 1)
+  }
+}
+
+proof fn earlier_rounds_are_even(run: Run, a: Entry, b: Entry, n: Int) {
+  require run.keeps_rules(), run.queued.has(a), run.queued.has(b)
+  require run.histories[0].heard.is_empty(), 0 <= n <= run.plays.size
+  claim run.plays_in_earlier_rounds(a.track, n) == run.plays_in_earlier_rounds(b.track, n)
+
+  if n > 0 { earlier_rounds_are_even(run, a, b, n - 1) }
+}
+
+spec fn Run.plays_in_earlier_rounds(self, track: TrackId, n: Int) -> Int {
+  require 0 <= n <= @plays.size < @histories.size
+
+  in_this_round = if @histories[n].heard.has(track) { 1 } else { 0 }
+  @plays[..n].count(play => play.track == track) - in_this_round
+}
+
+proof fn first_owner_stays_behind(run: Run, me: Person, n: Int) {
+  require run.keeps_rules(), 1 <= n <= run.plays.size, n <= 1000
+  require run.plays.all(play => play.owner != me)
+
+  spec turns_before = run.histories[0].turn_count
+  claim run.histories[n].turn_count == turns_before + n
+  claim run.histories[n].last_turn(me) <= turns_before
+  claim run.histories[n].last_turn(run.plays[0].owner) > turns_before
+
+  if n > 1 { first_owner_stays_behind(run, me, n - 1) }
+}
