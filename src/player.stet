@@ -26,6 +26,7 @@ pub type Player {
   pub readonly history: History = shuffle.new_history(),
   rng: random.Rng,
 }
+  claim if @playback.current() is some(entry) { @queue.started_id == entry.id }
 
 pub fn new(seed: u64) -> Player { Player { rng: random.new(seed) } }
 
@@ -186,7 +187,19 @@ spec fn Player.has_moved_on(self, before: Player, now: MonotonicTime) -> Bool {
   @queue.is_after_start(before.queue, entry)
     and @history.is_after(before.history, queued, entry)
     and @is_shuffled == before.is_shuffled
-    and if before.is_shuffled { before.history.is_fair(queued, entry) }
+    and if before.is_shuffled {
+      before.history.is_fair(queued, entry)
+    } else {
+      before.is_next_in_order(entry)
+    }
+}
+
+// Whether this entry follows the current one in the queue, if the current one is still there.
+spec fn Player.is_next_in_order(self, next: Entry) -> Bool {
+  queued = @queue.entries
+  every i, entry in queued {
+    if @playback.current()?.id == entry.id { next == queued[(i + 1) % queued.size] }
+  }
 }
 
 // Whether `before` has become this by playing on until `now`, however many tracks that took.

@@ -20,14 +20,20 @@ pub type Edit =
 pub type Queue {
   pub readonly entries: List<Entry> = [],
   next_id: Int = 1,
-  started_id: Int? = none,  // the entry that was started last
-  resume_at: Size = 0,      // the position after that entry, or where it was if it has been removed
+  pub readonly started_id: Int? = none,  // the entry that was started last
+  resume_at: Size = 0,  // the position after that entry, or where it was if it has been removed
 }
   claim @resume_at <= @entries.size
   claim @entries.size <= max_entries
   claim every entry in @entries { entry.id < @next_id }
   claim every i in 0..@entries.size {
     every j in 0..i { @entries[i].id != @entries[j].id }
+  }
+
+  // Play goes on from just after the entry that was started last, wherever edits have put it.
+  claim @started_id is none or (@started_id is some(id) and id < @next_id)
+  claim every i, entry in @entries {
+    if @started_id == entry.id { @resume_at == i + 1 }
   }
 
   // No id is used again, since `add` takes `next_id`.
@@ -37,6 +43,10 @@ pub fn new() -> Queue { Queue {} }
 
 // The position that plays next when shuffle is off. After the last entry comes the first.
 pub fn Queue.next_in_order(self) -> Size {
+  claim every i, entry in @entries {
+    if @started_id == entry.id { result == (i + 1) % @entries.size }
+  }
+
   if @resume_at < @entries.size { @resume_at } else { 0 }
 }
 
