@@ -3,6 +3,14 @@
 ## Open questions
 SPEC.md is a short brief. These are the readings that were chosen, and the owner may want others.
 
+- **Should a reply's version cover topics that its wait didn't name?** It doesn't. If the queue
+  changes, `wait player` replies with version 2, and the script reconnects with `wait since 2`, it
+  isn't told of the queue. Holding the version back for topics that nobody asked about would give a
+  script that only follows the player the same news twice. To cover both, a reply would need a
+  version for each topic, which changes the protocol.
+- **Should `since` notice a restart?** It only does while the new server's version is still lower.
+  After that, an old version is taken for a new one, and changes can be missed. To tell them apart,
+  the greeting would have to say which run of the server this is.
 - **Is a song that's queued twice one track or two?** One. Shuffle plays it once a round, so nobody
   can get more plays for a song by adding it again. With shuffle off, each copy plays.
 - **What if taking turns and separating artists disagree?** Turns win. An artist plays twice running
@@ -21,7 +29,8 @@ SPEC.md is a short brief. These are the readings that were chosen, and the owner
 3. Shuffle doesn't play the same artist twice running if the turn allows another.
 4. Editing the queue never restarts or interrupts the current track.
 5. My list of edits happens all at once, or, if it fails, changes nothing.
-6. A change made just before I begin waiting is still reported.
+6. A change made just before I begin waiting is still reported, even if I've reconnected and passed
+   the version from my last wait for that topic.
 7. An edit never loses, doubles or reorders the entries that it doesn't name.
 
 ## Other rules

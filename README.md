@@ -58,9 +58,13 @@ them. If one is refused, nothing changes, and the error says which it was.
 
 **Wait mode.** The topics are `queue`, `player` and `shuffle`, and the default is all three. `wait`
 replies as soon as one has a change that this connection hasn't been told of, even if it came before
-the `wait`. A script that reconnects can pass the last version that it saw as `since`. Sending
-another request, such as `ping`, ends the wait, so read its reply before you send more. A blank line
-doesn't end it.
+the `wait`. Sending another request, such as `ping`, ends the wait, so read its reply before you
+send more. A blank line doesn't end it.
+
+A script that reconnects can pass the version in a wait's reply as `since`, and then misses nothing
+in the topics that that wait named. The version says nothing about other topics, and `since` only
+applies to those in its own wait. So wait for all your topics at once, or keep a version for each.
+Until there has been a reply, use the first connection's greeting.
 
 **Shuffle** leaves the queue's order alone, and plays it in rounds. Each track plays once in a round,
 and one that's added joins the round under way. The turn goes to whoever has waited longest and has a

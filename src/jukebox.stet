@@ -8,7 +8,7 @@ pub type Jukebox { pub readonly player: Player, pub readonly log: ChangeLog = ch
   // Whatever changes is given a version newer than any that a caller has seen, and whatever doesn't
   // keeps the version that it had.
   claim every method {
-    @log.version >= (old @log).version and every topic: Topic {
+    @log.follows(old @log) and every topic: Topic {
       if differs(topic, old @player, @player) {
         @log.changed_at(topic) > (old @log).version
       } else {

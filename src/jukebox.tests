@@ -193,7 +193,7 @@ test "the jukebox agrees with a plain model, and a wait misses no change" (seed:
     if before.is_shuffled != real.player.is_shuffled { untold.add(:shuffle) }
 
     topics = Topic.all.filter(_ => rng.chance(0.3))
-    expect watcher.take_news(real.log, topics) == topics.filter(topic => untold.has(topic))
+    expect watcher.take_news(real.log, topics).topics == topics.filter(topic => untold.has(topic))
     untold.retain(topic => not topics.has(topic))
   }
 }

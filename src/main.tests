@@ -205,6 +205,29 @@ test "a caller that reconnects can wait from the version that it last saw" {
   })
 }
 
+test "a reply's version only covers the topics that its wait named" {
+  with_server(() => {
+    _ = send("w", "ping\n")
+    _ = send("a", "name ann\nadd t1\nplay\n")
+    expect send("w", "wait player\n") == "changed\tplayer\nversion\t2\nok\n"
+    close("w")
+
+    // The queue changed at version 1, so it's asked for from the old connection's greeting.
+    expect send("w", "wait player queue since 2\n") == ""
+    expect send("x", "wait queue since 0\n") == "changed\tqueue\nversion\t2\nok\n"
+  })
+}
+
+test "since leaves other topics alone, and one that's refused changes nothing" {
+  with_server(() => {
+    _ = send("w", "ping\n")
+    _ = send("a", "name ann\nadd t1\nplay\nshuffle on\n")
+    expect send("w", "wait since 4\n").starts_with("error no-such-version")
+    expect send("w", "wait queue since 3\nping\n") == "version\t3\nok\nok\n"
+    expect send("w", "wait\n") == "changed\tplayer\nchanged\tshuffle\nversion\t3\nok\n"
+  })
+}
+
 test "the end of a track wakes a waiter, even one that followed a pause" {
   with_server(() => {
     _ = send("a", "name ann\nadd t59\nplay\npause\n")

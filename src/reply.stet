@@ -1,7 +1,7 @@
 // The text that callers are sent. A reply is any number of rows, whose fields are separated by
 // tabs, and then a line that's `ok` or begins with `error`.
 import ./catalog { TrackId }
-import ./changes { Topic }
+import ./changes { News }
 import ./jukebox { Jukebox, Refused }
 import ./queue { Entry }
 import ./refusal { Refusal }
@@ -33,8 +33,8 @@ fn track_status(state: Str, entry: Entry, elapsed: Duration) -> List<Text> {
   ["state\t{state}", "current\t{entry_fields(entry)}", "elapsed\t{elapsed.seconds()}"]
 }
 
-pub fn news(topics: [Topic], version: Size) -> Text {
-  ok(topics.map(topic => "changed\t{topic.name}") + ["version\t{version}"])
+pub fn news(told: News) -> Text {
+  ok(told.topics.map(topic => "changed\t{topic.name}") + ["version\t{told.version}"])
 }
 
 pub fn added(ids: [Int]) -> Text { ok(ids.map(id => "added\te{id}")) }

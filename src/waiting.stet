@@ -16,16 +16,16 @@ pub fn wait(
   since: Size?,
 ) -> Text {
   if since is some(version) {
-    if version > state.change_log().version { return reply.refused(:no_such_version) }
-    watcher.set_seen(topics, version)
+    watcher.resume(state.change_log(), topics, version) catch reason {
+      return reply.refused(reason)
+    }
   }
 
   sleep(edit connection, watcher, topics) catch :closed {
     wait_half_closed(edit connection, watcher, topics)
   }
 
-  log = state.change_log()
-  reply.news(watcher.take_news(log, topics), log.version)
+  reply.news(watcher.take_news(state.change_log(), topics))
 }
 
 fn sleep(edit connection: Connection, watcher: Watcher, topics: [Topic]) {
