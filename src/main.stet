@@ -4,10 +4,14 @@
 
 import cli
 import net
+import shared_state
 import tasks
 import server/listener
 import ./state { Shared }
 import ./talk
+
+// These are the only ways to change the jukebox, so no request gets round their claims.
+claim never uses shared_state.change except [state.run, state.catch_up]
 
 data Options is cli.Cli {
   listen: net.Address,  // where callers connect

@@ -16,6 +16,16 @@ pub const changed: tasks.Notify = tasks.Notify.new()
 pub fn new() -> SharedState<Jukebox> { shared_state.new(jukebox.new(Random.bytes(8).load_le64(0))) }
 
 pub fn run(commands: [Command], caller: Person?) -> List<Int> {
+  // The jukebox is given the whole list as it was sent, once the player has caught up.
+  claim before Jukebox.run(_, list, person, time) {
+    list == commands
+      and person == caller
+      and last catch_up returned caught_up_to
+      and time == caught_up_to
+  }
+
+  claim if succeeds { last Jukebox.run returned ids and ids == result }
+
   now = catch_up()
   shared_state.change(Shared, (shared, tx) => {
     tx.wake_all(changed)

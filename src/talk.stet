@@ -61,8 +61,18 @@ fn run_one(command: Command, caller: Person?) -> Text {
 // List mode. Nothing is run until `end`, so a list holds nobody up while it arrives, and one that's
 // cut off is just forgotten.
 fn run_list(edit connection: Connection, caller: Person?) -> Text {
+  // A list is run in one piece, with none left out, and only once its `end` has arrived.
+  claim state.run.calls.size <= 1
+  claim before state.run(list, person) {
+    person == caller
+      and last read_request returned :end_list
+      and list.size == read_request.calls.size - 1
+  }
+
   var commands = List<Command>()
   loop {
+    invariant commands.size == read_request.calls.size
+
     match read_request(edit connection) {
       :command(command) if commands.size < max_list_size => commands.push(command)
       :command(_) => fail BadRequest { message: "a list holds at most {max_list_size} commands" }

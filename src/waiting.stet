@@ -15,6 +15,20 @@ pub fn wait(
   topics: [Topic],
   since: Size?,
 ) -> Text {
+  // Any `since` is applied first, as the caller gave it.
+  claim before Watcher.resume(_, _, named, version) { named == topics and since == version }
+  claim before Watcher.take_news(_, log, named) {
+    named == topics
+      and (since is none or Watcher.resume returned _)
+      and last state.change_log returned latest
+      and identical(latest, log)
+  }
+
+  // Whatever is counted as told is in the reply.
+  claim Watcher.take_news.calls.size <= 1
+  claim every Watcher.take_news(_, _, _) returned told { succeeds and result == reply.news(told) }
+  claim if succeeds { Watcher.take_news called or Watcher.resume failed _ }
+
   if since is some(version) {
     watcher.resume(state.change_log(), topics, version) catch reason {
       return reply.refused(reason)
