@@ -2,6 +2,7 @@
 // race can be repeated.
 import tasks
 import server/scenarios { checkpoint, close, send_sigterm, wait, write_bytes }
+import ./changes { Topic }
 
 with scenarios
 
@@ -240,6 +241,17 @@ test "the end of a track wakes a waiter, even one that followed a pause" {
   })
 }
 
+test "a skip to a shorter track brings the next wake forward" {
+  with_server(() => {
+    _ = send("a", "name ann\nadd t10\nadd t57\nplay\n")
+    skipped = checkpoint()
+    _ = send("a", "skip\n")
+    _ = send("w", "wait\n")
+    expect write_bytes("w", "", 1m).bytes() == "changed\tplayer\nversion\t5\nok\n"
+    expect 5000 <= checkpoint().at - skipped.at <= 5200
+  })
+}
+
 test "a failed list wakes nobody, and another command ends a wait" {
   with_server(() => {
     _ = send("w", "wait\n")
@@ -278,6 +290,64 @@ test "a change that races with the start of a wait is reported to every waiter" 
     }))
 
     for i in [0, 2, 3] { expect answers[i] == "changed\tqueue\nversion\t1\nok\n" }
+  })
+}
+
+type Step = change(Topic) | fail_list | ask(Follower) | reconnect(Follower)
+type Steps = List<Step> where it.size <= 24
+
+// Scripts that each follow some topics, and come back with the version from their last reply.
+table Follower | topics: Str {
+  display      | "player"
+  playlist     | "queue shuffle"
+  logger       | "queue player shuffle"
+}
+
+test "a script hears of each change once, however often it reconnects" (steps: Steps) {
+  with_server(() => {
+    // With two entries and the clock held, each command below changes just its own topic.
+    _ = send("a", "name ann\nlist\nadd t1\nadd t2\nplay\npause\nend\n")
+    var made = List<Topic>(), told = [0; 3], is_connected = [false; 3]
+    for step in steps + Follower.all.map(follower => Step.ask(follower)) {
+      version = made.size + 1
+      match step {
+        :change(topic) => {
+          command = match topic {
+            :queue => "add t3"
+            :player => "skip"
+            :shuffle => if made.count(earlier => earlier == :shuffle) % 2 == 0 {
+              "shuffle on"
+            } else {
+              "shuffle off"
+            }
+          }
+
+          expect send("a", "{command}\n").ends_with("ok\n")
+          made.push(topic)
+          expect status("version") == "{version + 1}"
+        }
+        :fail_list => expect send("a", "list\nskip\nclear\nremove e1\nend\n").starts_with("error")
+        :reconnect(follower) => {
+          if is_connected[Int(follower)] { close(follower.name) }
+          is_connected[Int(follower)] = false
+        }
+        :ask(follower) => {
+          at = Int(follower)
+          if not is_connected[at] {
+            expect write_bytes(follower.name, "", 1s).bytes() == "music-queue\t{version}\n"
+          }
+
+          since = if is_connected[at] { "" } else { " since {told[at] + 1}" }
+          rows = follower.topics.words()
+            .filter(word => made[told[at]..].any(topic => topic.name == word))
+            .map(word => "changed\t{word}\n")
+          expect send(follower.name, "wait {follower.topics}{since}\nping\n")
+            == "{rows.join("")}version\t{version}\nok\nok\n"
+          told[at] = made.size
+          is_connected[at] = true
+        }
+      }
+    }
   })
 }
 
