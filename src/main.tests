@@ -59,6 +59,8 @@ test "a refusal says why, and leaves the connection open" {
   with_server(() => {
     expect send("a", "add t1\n") == "error no-name: say who you are first, with name NAME\n"
     expect send("a", "remove e1\n") == "error no-such-entry: that entry isn't in the queue\n"
+    expect send("a", "play\n") == "error queue-empty: the queue has nothing to play\n"
+    expect send("a", "skip\n") == "error not-playing: that track isn't playing\n"
     expect send("a", "name ann\nadd t1 2\n")
       == "ok\nerror no-such-position: that position is past the end of the queue\n"
   })

@@ -94,3 +94,27 @@ test "shuffle finishes the round that was begun in order, even if a song is adde
 
   expect ids.sorted() == [3, 4]
 }
+
+// The tracks of the first round, for one person who adds these.
+fn shuffled_round(tracks: [Int], seed: u64) -> List<Int> {
+  var player = new(seed), played = List<Int>()
+  for track in tracks { player.run(:change_queue(:add(track, none))) }
+  player.run(:set_shuffle(true))
+  for i in 0..tracks.size {
+    player.run(if i == 0 { :play } else { :skip(none) })
+    played.push(player.playback.current()?.track else panic("the player stopped"))
+  }
+
+  played
+}
+
+test "the player looks ahead, and saves other artists to come between one artist's tracks" (
+  seed: u64,
+) {
+  played = shuffled_round([1, 2, 3, 6, 11], seed)
+  expect [played[0], played[2], played[4]].sorted() == [1, 2, 3]
+}
+
+test "shuffle can play tracks in any order" {
+  expect Set.of(List.filled_by(100, seed => shuffled_round([1, 6, 11], u64(seed)))).size == 6
+}

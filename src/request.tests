@@ -1,3 +1,5 @@
+import ./reply
+
 expect parse(" \t") is none
 expect parse("  search  a\tb ") == :search(["a", "b"])
 expect parse("dance") fails BadRequest { message: "unknown command" }
@@ -38,4 +40,35 @@ test "any line is read or rejected without a panic" (verb: Verb, rest: List<u8>)
     expect not bad.message.has('\n')
     none
   }
+}
+
+// A command as README.md says to write it.
+fn line_for(command: Command) -> Text {
+  match command {
+    :change_queue(:add(track, none)) => "add t{track}"
+    :change_queue(:add(track, some(position))) => "add t{track} {position + 1}"
+    :change_queue(:remove(id)) => "remove e{id}"
+    :change_queue(:move(id, position)) => "move e{id} {position + 1}"
+    :change_queue(:clear) => "clear"
+    :play => "play"
+    :pause => "pause"
+    :skip(none) => "skip"
+    :skip(some(id)) => "skip e{id}"
+    :set_shuffle(is_on) => if is_on { "shuffle on" } else { "shuffle off" }
+  }
+}
+
+test "a command is read as it was written, unless its id is negative" (command: Command) {
+  line = line_for(command)
+  if line.has('-') {
+    expect parse(line) fails BadRequest { message: "an entry is written like e7" }
+  } else {
+    expect parse(line) == :command(command)
+  }
+}
+
+test "the version in a wait's reply is read back as since" (version: Size) {
+  rows = reply.news(changes.News { topics: [:queue], version }).lines()
+  written = rows[1].strip_prefix("version\t") else panic("the reply has no version")
+  expect parse("wait queue since {written}") == :wait([:queue], version)
 }
