@@ -163,7 +163,7 @@ pub spec fn Queue.is_after(
   caller: Person?,
   added_id: Int?,
 ) -> Bool {
-  (added_id is not none) == (change is :add(_, _)) and match change {
+  @next_id >= before.next_id and (added_id is not none) == (change is :add(_, _)) and match change {
     :add(track, place) => {
       position = place else before.entries.size
       id = before.next_id
