@@ -12,10 +12,11 @@ pub spec fn Run.keeps_rules(self) -> Bool {
   }
 }
 
-// From the start of a round, no track ever gets two plays ahead of another.
+// From the start of a round, when both tracks have been heard or neither has, one never gets two
+// plays ahead of the other.
 pub proof fn no_track_gets_ahead(run: Run, a: Entry, b: Entry) {
   require run.keeps_rules(), run.queued.has(a), run.queued.has(b)
-  require run.histories[0].heard.is_empty()
+  require run.histories[0].heard.has(a.track) == run.histories[0].heard.has(b.track)
   claim run.plays.count(play => play.track == a.track)
     <= run.plays.count(play => play.track == b.track) + 1
 
@@ -36,7 +37,8 @@ pub proof fn nobody_passes_me_twice(run: Run, mine: Entry) {
 
 proof fn earlier_rounds_are_even(run: Run, a: Entry, b: Entry, n: Int) {
   require run.keeps_rules(), run.queued.has(a), run.queued.has(b)
-  require run.histories[0].heard.is_empty(), 0 <= n <= run.plays.size
+  require run.histories[0].heard.has(a.track) == run.histories[0].heard.has(b.track)
+  require 0 <= n <= run.plays.size
   claim run.plays_in_earlier_rounds(a.track, n) == run.plays_in_earlier_rounds(b.track, n)
 
   if n > 0 { earlier_rounds_are_even(run, a, b, n - 1) }
