@@ -80,28 +80,63 @@ connection may be silent for 10 minutes, unless it's waiting. A wait has no limi
 has closed its sending side, and then it ends after 10 minutes with no `changed` row.
 
 ## What's proved, and what's only tested
-Proved:
-- When the player moves on under shuffle, it doesn't pick a track that has played in this round. A
-  round only ends once every queued track has played, and no edit changes the record of what has.
+The proofs run from a request that has been parsed to the answer that's about to be written as text.
+They cover the calls that return: that nothing panics or runs forever is only tested.
+
+**Commands and lists.** Proved:
+- A command is refused only for a missing name, entry or position, a full queue, a `play` with
+  nothing to play, or a `skip` of something that isn't playing. Any other is carried out.
+- A list does exactly what its commands would do one by one, and keeps the record of what they
+  played. If one would be refused, the list fails with the first such, and changes nothing.
+- A list is handed over whole, and only after its `end`. Only the function that runs commands and
+  the one that runs the clock can change the shared player.
+- `add`, `move`, `remove` and `clear` make just the edit that was asked for, and leave the other
+  entries as they were. No id is used twice.
+- No edit, or list of edits, changes the current track or its clock. Only a skip cuts a track short.
+
+Only tested: reading requests and passing each to the right function, keeping a list's commands in
+the order that they arrived, whose name a connection goes by, and writing replies.
+
+**Playing and shuffle.** Proved:
+- A `skip`, a `play` from stopped and a track's end each move the player on just once. Nothing else
+  changes the current track, or the record of what has played. A track starts as the last one ends,
+  however late that's noticed, and a pause holds the clock.
+- Each time the player moves on under shuffle, it doesn't pick a track that has played in this
+  round. A round only ends once every queued track has played.
 - That pick's owner has waited at least as long as anyone else with a track left, going by the last
   1000 turns. It only repeats the artist if all that owner's remaining tracks would.
-- No edit, or list of edits, changes the current track or its clock.
-- A list that fails changes nothing.
-- Every change gives its topic a new version. A wait's news is exactly the topics whose version is
-  newer than the caller was told, and a change isn't counted as told unless it's in that news.
-- Adding, removing or moving an entry leaves the others as they were, and no two entries share an id.
+- So while shuffle plays a queue that nobody edits, no track gets two plays ahead of another,
+  counting from the start of a round. Nor does anyone get two turns, within 1000 tracks, while
+  someone who still has a track to play gets none.
+- With shuffle off, the entry after the current one plays next, wherever they've been moved.
 
 Only tested:
-- That a list which succeeds does what its commands would do one by one, that a skip or a track's
-  end moves the player on just once, the order of play with shuffle off, and the clock's arithmetic.
-  These are compared with a plain model.
+- With shuffle off, where play starts, and where it goes on once the current entry has been removed.
+- That shuffle's order is random, and that a round doesn't open with the track that closed the last.
 - Looking ahead. Its search is bounded, so with several people and a long queue it may miss an order
   that separates every artist. In the tests it never does for up to nine tracks, or for one person.
-- Reading requests, writing replies, waking a waiter, callers who act at once, and shutting down.
+- That the server brings the player up to the real time, both unasked and before each request.
+
+**Waiting.** Proved:
+- Every change gives its topic a new version, and nothing else does.
+- A wait's news is exactly those of its topics whose version is newer than the caller was told. A
+  change isn't counted as told unless it's in the news that the reply is written from.
+- `since` sets what the caller was told, for just that wait's topics. It's refused only if it's
+  ahead of the server, and then changes nothing.
+- A reply's version is accepted as `since` on a new connection, as long as the server hasn't
+  restarted. For each topic that both waits name, the second reports it exactly if it has changed
+  since that reply. This doesn't hold for other topics, or after a restart (see NOTES.md).
+
+Only tested:
+- That a connection keeps its record of what it was told, starting from its greeting's version.
+- Waking a waiter, and that a request ends a wait while a blank line doesn't.
 - The 10-minute limit on a half-closed wait, by the script in slow/.
+
+Callers who act at once, the limits on lines, lists, names and silence, and shutting down are only
+tested. No rule rests on a check at run time.
 
 ## The code
 In src/, `main`, `talk`, `waiting` and `state` deal with sockets and the real clock, and `request` and
 `reply` with the protocol's text. The rules use no input or output: `jukebox` runs lists, `player` is
 the playback clock, `queue` has the edits, `shuffle` and `spacing` choose tracks, and `changes` keeps
-the versions. NOTES.md has the rules and the open questions.
+the versions. `fairness` has only proofs. NOTES.md has the rules and the open questions.
