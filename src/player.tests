@@ -7,6 +7,8 @@ fn Player.run(edit self, command: Command, elapsed: Duration = 0s) {
 
 fn Player.current_id(self) -> Int? { @playback.current()?.id }
 
+fn Player.current_track(self) -> Int { @playback.current()?.track else panic("the player stopped") }
+
 // Entries 1 to 4 last 2, 5, 8 and 20 seconds, and the first has just started.
 fn playing_jingles() -> Player {
   var player = new(1)
@@ -102,7 +104,7 @@ fn shuffled_round(tracks: [Int], seed: u64) -> List<Int> {
   player.run(:set_shuffle(true))
   for i in 0..tracks.size {
     player.run(if i == 0 { :play } else { :skip(none) })
-    played.push(player.playback.current()?.track else panic("the player stopped"))
+    played.push(player.current_track())
   }
 
   played
@@ -117,4 +119,35 @@ test "the player looks ahead, and saves other artists to come between one artist
 
 test "shuffle can play tracks in any order" {
   expect Set.of(List.filled_by(100, seed => shuffled_round([1, 6, 11], u64(seed)))).size == 6
+}
+
+test "a song that's added in a later round plays before any is repeated" (seed: u64) {
+  var player = new(seed)
+  for track in [1, 6, 11, 16] { player.run(:change_queue(:add(track, none))) }
+  player.run(:set_shuffle(true))
+  player.run(:play)
+  for _ in 0..4 { player.run(:skip(none)) }
+
+  player.run(:change_queue(:add(21, none)))
+  player.run(:skip(none))
+  expect player.current_track() == 21
+}
+
+test "a new queue plays through before any repeat, though the last queue had its songs" (
+  seed: u64,
+) {
+  var player = new(seed), played = List<Int>()
+  for track in [1, 6] { player.run(:change_queue(:add(track, none))) }
+  player.run(:play)
+  player.run(:skip(none))
+  player.run(:change_queue(:clear))
+
+  for track in [1, 6, 11] { player.run(:change_queue(:add(track, none))) }
+  player.run(:set_shuffle(true))
+  for _ in 0..3 {
+    player.run(:skip(none))
+    played.push(player.current_track())
+  }
+
+  expect played.sorted() == [1, 6, 11]
 }
