@@ -1,4 +1,4 @@
-// What shuffle's rules add up to over many tracks. The two public lemmas only count plays, as a
+// What shuffle's rules add up to over many tracks. The public lemmas only count plays, as a
 // listener would, so they would catch a rule that was itself unfair.
 part of shuffle
 
@@ -9,6 +9,19 @@ pub spec fn Run.keeps_rules(self) -> Bool {
   @histories.size == @plays.size + 1 and every i, entry in @plays {
     @histories[i].is_fair(@queued, entry)
       and @histories[i + 1].is_after(@histories[i], @queued, entry)
+  }
+}
+
+// In a newly loaded queue, whatever played before it, no track plays a second time until mine has
+// played.
+pub proof fn all_play_before_any_repeats(run: Run, mine: Entry, first: Int, second: Int) {
+  require run.keeps_rules(), run.queued.has(mine), 0 <= first < second < run.plays.size
+  require run.queued.all(entry => not run.histories[0].has_played(entry))
+  require run.plays[first].track == run.plays[second].track
+  claim run.plays[..second].any(play => play.track == mine.track)
+
+  if run.plays[..second].all(play => play.track != mine.track) {
+    mine_stays_ahead_of_repeats(run, mine, second)
   }
 }
 
@@ -23,16 +36,43 @@ pub proof fn no_track_gets_ahead(run: Run, a: Entry, b: Entry) {
   earlier_rounds_are_even(run, a, b, run.plays.size)
 }
 
-// If I still have a track to play, nobody gets two turns without my getting one between them.
+// If I still have a track to play, nobody gets two turns without my getting one between them,
+// unless mine is a repeat and theirs isn't.
 pub proof fn nobody_passes_me_twice(run: Run, mine: Entry) {
   require run.keeps_rules(), run.queued.has(mine), 2 <= run.plays.size <= 1000
   require run.plays[0].owner == run.plays[run.plays.size - 1].owner
-  require not run.histories[run.plays.size - 1].heard.has(mine.track)
+
+  spec last = run.histories[run.plays.size - 1]
+
+  require not last.heard.has(mine.track)
+  require last.is_new(run.queued, mine.track)
+    or not last.is_new(run.queued, run.plays[run.plays.size - 1].track)
+
   claim run.plays.any(play => play.owner == mine.owner)
 
   if run.plays.all(play => play.owner != mine.owner) {
     first_owner_stays_behind(run, mine.owner, run.plays.size - 1)
   }
+}
+
+// Until mine plays, either it's left in the round and so goes before any repeat, or no repeat is.
+proof fn mine_stays_ahead_of_repeats(run: Run, mine: Entry, n: Int) {
+  require run.keeps_rules(), run.queued.has(mine), 0 <= n <= run.plays.size
+  require run.queued.all(entry => not run.histories[0].has_played(entry))
+  require run.plays[..n].all(play => play.track != mine.track)
+
+  spec history = run.histories[n]
+  claim every entry in run.queued {
+    history.has_played(entry) == run.plays[..n].any(play => play.track == entry.track)
+  }
+
+  claim if history.heard.has(mine.track) {
+    every entry in run.queued {
+      if history.has_played(entry) { history.heard.has(entry.track) }
+    }
+  }
+
+  if n > 0 { mine_stays_ahead_of_repeats(run, mine, n - 1) }
 }
 
 proof fn earlier_rounds_are_even(run: Run, a: Entry, b: Entry, n: Int) {

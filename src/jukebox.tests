@@ -13,8 +13,9 @@ type Model {
   seconds_left: Int = 0,
   is_paused: Bool = false,
   is_shuffled: Bool = false,
-  plays: List<Entry> = [],  // all that has ever started
-  round_start: Int = 0,     // where in `plays` this round began
+  plays: List<Entry> = [],   // all that has ever started
+  round_start: Int = 0,      // where in `plays` this round began
+  added_at: List<Int> = [],  // how many had started when each entry was added
 }
 
 fn Model.entries(self) -> List<Entry> {
@@ -42,6 +43,7 @@ fn Model.change(edit self, change: Edit, caller: Person) -> Bool {
     :add(track, position) => {
       if (position else 0) > entries.size { return false }
       @added_count += 1
+      @added_at.push(@plays.size)
       @insert(Entry { id: @added_count, track, owner: caller }, position else entries.size)
     }
     :remove(id) => _ = @slots.remove(@slot_of(id) else return false)
@@ -86,6 +88,14 @@ fn Model.has_heard(self, entry: Entry) -> Bool {
   @plays[@round_start..].any(play => play.track == entry.track)
 }
 
+// Whether this entry's track has played since the earliest of its entries was added.
+fn Model.is_repeat(self, entry: Entry) -> Bool {
+  @entries().any(same => {
+    same.track == entry.track
+      and @plays[@added_at[same.id - 1]..].any(play => play.track == entry.track)
+  })
+}
+
 fn Model.last_play_of(self, person: Person) -> Int {
   @plays.find_last_where(play => play.owner == person) else -1
 }
@@ -93,9 +103,12 @@ fn Model.last_play_of(self, person: Person) -> Int {
 fn Model.expect_fair(self, chosen: Entry) {
   unheard = @entries().filter(entry => not @has_heard(entry))
   expect unheard.has(chosen)
-  expect unheard.all(entry => @last_play_of(chosen.owner) <= @last_play_of(entry.owner))
+  if @is_repeat(chosen) { expect unheard.all(entry => @is_repeat(entry)) }
+
+  rivals = unheard.filter(entry => @is_repeat(entry) == @is_repeat(chosen))
+  expect rivals.all(entry => @last_play_of(chosen.owner) <= @last_play_of(entry.owner))
   if @plays.last() is some(last) and is_same_artist(last, chosen) {
-    expect unheard.all(entry => entry.owner != chosen.owner or is_same_artist(last, entry))
+    expect rivals.all(entry => entry.owner != chosen.owner or is_same_artist(last, entry))
   }
 }
 

@@ -28,6 +28,11 @@ pub type Player {
 }
   claim if @playback.current() is some(entry) { @queue.started_id == entry.id }
 
+  // Whatever is added hasn't played yet.
+  claim every entry: Entry {
+    if entry.id >= @queue.next_id { not @history.has_played(entry) }
+  }
+
 pub fn new(seed: u64) -> Player { Player { rng: random.new(seed) } }
 
 pub fn Playback.current(self) -> Entry? {

@@ -19,7 +19,7 @@ pub type Edit =
 
 pub type Queue {
   pub readonly entries: List<Entry> = [],
-  next_id: Int = 1,
+  pub readonly next_id: Int = 1,
   pub readonly started_id: Int? = none,  // the entry that was started last
   resume_at: Size = 0,  // the position after that entry, or where it was if it has been removed
 }

@@ -9,12 +9,13 @@ import ./queue { Entry, Person }
 const remembered_turns = 1000
 
 // What has played, whether or not shuffle was on. It's kept by track and by person, and not in the
-// entries, so removing a song and adding it again earns neither a replay nor an early turn.
+// entries, so removing a song and adding it again doesn't earn it a second play in the round.
 pub type History {
   pub readonly heard: Set<TrackId> = Set(),  // in this round
   pub readonly previous: TrackId? = none,
   pub readonly turn_count: Size = 0,
   last_turns: Map<Person, Size> = Map(),
+  played_up_to: Map<TrackId, Int> = Map(),  // the newest id in the queue when each last started
 }
   claim every _, turn in @last_turns { turn <= @turn_count }
 
@@ -22,6 +23,11 @@ pub fn new_history() -> History { History {} }
 
 // Turns count from 1, so someone who hasn't had one has waited longest.
 pub fn History.last_turn(self, person: Person) -> Size { @last_turns.get(person) else 0 }
+
+// Whether this entry's track has started since the entry was added. Ids only go up.
+pub fn History.has_played(self, entry: Entry) -> Bool {
+  @played_up_to.get(entry.track) is some(id) and entry.id <= id
+}
 
 pub fn History.previous_artist(self) -> Artist? { @previous.map(track => catalog.artist_of(track)) }
 
@@ -31,6 +37,7 @@ pub fn History.record(edit self, queued: [Entry], entry: Entry) {
 
   if @is_round_over(queued) { @heard.clear() }
   @heard.add(entry.track)
+  if queued.map(other => other.id).max() is some(newest) { @played_up_to[entry.track] = newest }
   @previous = entry.track
   @turn_count += 1
   @last_turns[entry.owner] = @turn_count
@@ -68,18 +75,33 @@ pub fn History.choices(self, queued: [Entry]) -> List<Entry> {
 
 // Whether `choice` may play next, as the people who queued the other entries would see it.
 pub spec fn History.is_fair(self, queued: [Entry], choice: Entry) -> Bool {
-  queued.has(choice) and every other in queued {
-    // It's no repeat while another track is unheard.
-    (@heard.has(other.track) or not @heard.has(choice.track))
-      and if not @heard.has(other.track) or not @has_unheard(queued) {
-        // Nobody with a track to play has waited longer than its owner.
-        @last_turn(choice.owner) <= @last_turn(other.owner)
-          // It only repeats the artist if everything else in this turn would too.
-          and if @repeats_artist(choice) and @last_turn(other.owner) == @last_turn(choice.owner) {
-            @repeats_artist(other)
-          }
-      }
+  queued.has(choice) and @is_due(queued, choice) and every other in queued {
+    if @is_due(queued, other) {
+      // Nobody with a track to play has waited longer than its owner.
+      @last_turn(choice.owner) <= @last_turn(other.owner)
+        // It only repeats the artist if everything else in this turn would too.
+        and if @repeats_artist(choice) and @last_turn(other.owner) == @last_turn(choice.owner) {
+          @repeats_artist(other)
+        }
+    }
   }
+}
+
+// Whether this entry is left in the round, and isn't a repeat while one that's left is new.
+spec fn History.is_due(self, queued: [Entry], entry: Entry) -> Bool {
+  @is_left(queued, entry)
+    and (@is_new(queued, entry.track) or every other in queued {
+      if @is_left(queued, other) { not @is_new(queued, other.track) }
+    })
+}
+
+spec fn History.is_left(self, queued: [Entry], entry: Entry) -> Bool {
+  not @heard.has(entry.track) or not @has_unheard(queued)
+}
+
+// Whether this track hasn't played since it was queued. Queuing it twice doesn't make it new.
+spec fn History.is_new(self, queued: [Entry], track: TrackId) -> Bool {
+  every entry in queued { entry.track != track or not @has_played(entry) }
 }
 
 // Whether this is what `before` should become when `entry` starts.
@@ -89,6 +111,15 @@ pub spec fn History.is_after(self, before: History, queued: [Entry], entry: Entr
     and every track: TrackId {
       @heard.has(track)
         == (track == entry.track or (before.heard.has(track) and before.has_unheard(queued)))
+    }
+    // Its own entries have now played, and no others have. Nor has any that's added later.
+    and every other in queued {
+      @has_played(other) == (other.track == entry.track or before.has_played(other))
+    }
+    and every later: Entry {
+      if queued.all(other => other.id < later.id) and @has_played(later) {
+        before.has_played(later)
+      }
     }
     // The owner goes to the back of the line, and everyone else keeps their last turn until it's
     // 1000 turns old.
