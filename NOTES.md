@@ -11,6 +11,12 @@ SPEC.md is a short brief. These are the readings that were chosen, and the owner
 - **Should `since` notice a restart?** It only does while the new server's version is still lower.
   After that, an old version is taken for a new one, and changes can be missed. To tell them apart,
   the greeting would have to say which run of the server this is.
+- **What if taking turns and playing everything once disagree?** Playing everything wins. If ann adds
+  ten songs when bob has only repeats left, all ten play before his next turn. To alternate, shuffle
+  would have to repeat his songs while hers hadn't played.
+- **Is a song that's removed and added again new?** Partly. It never plays twice in a round, so if it
+  has played in this one, the round's other tracks go first, even the repeats. Otherwise it goes
+  before the repeats, like any new song, so its owner can bring it forward that way.
 - **Is a song that's queued twice one track or two?** One. Shuffle plays it once a round, so nobody
   can get more plays for a song by adding it again. With shuffle off, each copy plays.
 - **What if taking turns and separating artists disagree?** Turns win. An artist plays twice running
@@ -24,8 +30,10 @@ SPEC.md is a short brief. These are the readings that were chosen, and the owner
 - **Does the queue outlive the server?** No. Nothing is saved.
 
 ## Rules that must always hold
-1. Every queued track plays once before shuffle repeats any.
-2. Shuffle never gives someone another turn while I've waited longer and have a track to play.
+1. Every queued track plays once before shuffle repeats any. That goes for each round, and for a song
+   that's added late, unless it has already played in the round under way.
+2. Shuffle never gives someone another turn while I've waited longer and have a track that rule 1
+   lets it play.
 3. Shuffle doesn't play the same artist twice running if the turn allows another.
 4. Editing the queue never restarts or interrupts the current track.
 5. My list of edits happens all at once, or, if it fails, changes nothing.
@@ -35,7 +43,7 @@ SPEC.md is a short brief. These are the readings that were chosen, and the owner
 
 ## Other rules
 - A track counts as played as soon as it starts, even if it's skipped, and even with shuffle off.
-- Removing a song and adding it again doesn't make it unplayed, or move its owner up the line.
+- Removing my songs and adding them again doesn't make shuffle forget my last turn.
 - Someone who hasn't had a turn in the last 1000 tracks counts as new, and goes before the rest.
 - Someone who has run out of tracks sits out the rest of the round.
 - If shuffle has to repeat an artist at the start of a round, it picks another track if it can.

@@ -67,9 +67,10 @@ applies to those in its own wait. So wait for all your topics at once, or keep a
 Until there has been a reply, use the first connection's greeting.
 
 **Shuffle** leaves the queue's order alone, and plays it in rounds. Each track plays once in a round,
-and one that's added joins the round under way. The turn goes to whoever has waited longest and has a
-track left. Among their tracks, it avoids the artist who has just played, and looks ahead so as not
-to leave one artist's tracks together at the end.
+and one that's added joins the round under way. Of the tracks left in a round, those that haven't
+played since they were queued go before the repeats. The turn goes to whoever has waited longest and
+has a track that may play. Among their tracks, it avoids the artist who has just played, and looks
+ahead so as not to leave one artist's tracks together at the end.
 
 **Errors.** After `no-name`, `no-such-entry`, `no-such-position`, `no-such-version`, `not-playing`,
 `queue-empty` or `queue-full`, the connection stays open. `bad-request` closes it, so that the rest
@@ -103,11 +104,14 @@ the order that they arrived, whose name a connection goes by, and writing replie
   however late that's noticed, and a pause holds the clock.
 - Each time the player moves on under shuffle, it doesn't pick a track that has played in this
   round. A round only ends once every queued track has played.
-- That pick's owner has waited at least as long as anyone else with a track left, going by the last
-  1000 turns. It only repeats the artist if all that owner's remaining tracks would.
-- So while shuffle plays a queue that nobody edits, no track gets two plays ahead of another,
+- It doesn't pick a repeat while a track that's left in the round hasn't played since it was queued.
+- That pick's owner has waited at least as long as anyone else with a track that may play, going by
+  the last 1000 turns. It only repeats the artist if all that owner's such tracks would.
+- So a newly loaded queue that nobody edits plays through before any of it repeats, whatever played
+  before it.
+- And while shuffle plays a queue that nobody edits, no track gets two plays ahead of another,
   counting from the start of a round. Nor does anyone get two turns, within 1000 tracks, while
-  someone who still has a track to play gets none.
+  someone who still has a track that may play gets none.
 - With shuffle off, the entry after the current one plays next, wherever they've been moved.
 
 Only tested:

@@ -51,8 +51,29 @@ pub fn History.unplayed(self, queued: [Entry]) -> List<Entry> {
   queued.filter(entry => not @heard.has(entry.track))
 }
 
+// The tracks that have played since they were queued.
+pub fn History.repeats(self, queued: [Entry]) -> Set<TrackId> {
+  claim every track: TrackId { result.has(track) == not @is_new(queued, track) }
+
+  Set.of(queued.filter(entry => @has_played(entry)).map(entry => entry.track))
+}
+
 fn History.is_round_over(self, queued: [Entry]) -> Bool {
   queued.all(entry => @heard.has(entry.track))
+}
+
+// The entries that are left in the round, without the repeats until nothing else is.
+fn History.due(self, queued: [Entry]) -> List<Entry> {
+  claim result.is_empty() == queued.is_empty()
+  claim every entry in result { queued.has(entry) and @is_due(queued, entry) }
+  claim every entry in queued {
+    if @is_due(queued, entry) { result.has(entry) }
+  }
+
+  unplayed = @unplayed(queued)
+  repeats = @repeats(queued)
+  new_entries = unplayed.filter(entry => not repeats.has(entry.track))
+  if new_entries.is_empty() { unplayed } else { new_entries }
 }
 
 // The entries that shuffle may play next. Each rule only narrows what the one before it left.
@@ -60,10 +81,10 @@ pub fn History.choices(self, queued: [Entry]) -> List<Entry> {
   claim result.is_empty() == queued.is_empty()
   claim every choice in result { @is_fair(queued, choice) }
 
-  unplayed = @unplayed(queued)
-  longest_waiting = unplayed.min_by(entry => @last_turn(entry.owner)) else return []
+  due = @due(queued)
+  longest_waiting = due.min_by(entry => @last_turn(entry.owner)) else return []
   turn = @last_turn(longest_waiting.owner)
-  in_turn = unplayed.filter(entry => @last_turn(entry.owner) == turn)
+  in_turn = due.filter(entry => @last_turn(entry.owner) == turn)
 
   other_artists = in_turn.filter(entry => @previous_artist() != catalog.artist_of(entry.track))
   if not other_artists.is_empty() { return other_artists }

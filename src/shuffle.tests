@@ -36,6 +36,16 @@ test "a song that's queued twice plays once in a round" {
   expect choices_after([("ann", 1), ("bob", 1), ("ann", 2)], [1]) == [3]
 }
 
+test "a song that hasn't played goes before repeats, whoever's turn it is" {
+  queued = entries_of([("ann", 1), ("bob", 6), ("bob", 11), ("ann", 16), ("bob", 6)])
+  var history = new_history()
+  for played in [1, 2, 0, 2, 0] { history.record(queued[..3], queued[played]) }
+
+  // It's bob's turn, and queuing his song again doesn't make it new.
+  expect history.choices(queued[..3]) == [queued[1]]
+  expect history.choices(queued) == [queued[3]]
+}
+
 test "only the last thousand turns are remembered" {
   var history = new_history()
   for i in 0..1001 { history.record([], Entry { id: i, track: 1, owner: "p{i}" }) }

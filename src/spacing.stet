@@ -13,7 +13,7 @@ const effort_per_choice = 2000
 const total_effort = 30_000
 
 // An entry that's still to play. A number stands for the owner, so that songs are cheap to copy.
-data Song { track: TrackId, artist: Artist, owner: Int, last_turn: Int }
+data Song { track: TrackId, artist: Artist, owner: Int, last_turn: Int, is_repeat: Bool }
 
 // Returns the first of `choices` that leads to the fewest clashes that the search can find.
 pub fn best_choice(history: History, queued: [Entry], choices: [Entry]) -> Entry {
@@ -21,11 +21,13 @@ pub fn best_choice(history: History, queued: [Entry], choices: [Entry]) -> Entry
   claim choices.has(result)
 
   var owners = Map<Person, Int>()
-  songs = Set.of(history.unplayed(queued).map(entry => song_of(entry, history, edit owners))).keys()
+  repeats = history.repeats(queued)
+  unplayed = history.unplayed(queued)
+  songs = Set.of(unplayed.map(entry => song_of(entry, history, repeats, edit owners))).keys()
 
   var best = 0, fewest = songs.size, spent = 0, tried = Set<(Int, Artist)>()
   for index, choice in choices {
-    song = song_of(choice, history, edit owners)
+    song = song_of(choice, history, repeats, edit owners)
     if not tried.add((song.owner, song.artist)) { continue }
 
     var effort = 0
@@ -42,13 +44,19 @@ pub fn best_choice(history: History, queued: [Entry], choices: [Entry]) -> Entry
   choices[best]
 }
 
-fn song_of(entry: Entry, history: History, edit owners: Map<Person, Int>) -> Song {
+fn song_of(
+  entry: Entry,
+  history: History,
+  repeats: Set<TrackId>,
+  edit owners: Map<Person, Int>,
+) -> Song {
   next_number = owners.size
   Song {
     track: entry.track,
     artist: catalog.artist_of(entry.track),
     owner: owners.get_or_insert(entry.owner, next_number),
     last_turn: history.last_turn(entry.owner),
+    is_repeat: repeats.has(entry.track),
   }
 }
 
@@ -79,8 +87,8 @@ fn fewest_clashes(songs: [Song], previous: Artist, to_beat: Int, edit effort: In
 
 // What `History.choices` would allow.
 fn next_songs(songs: [Song], previous: Artist) -> List<Song> {
-  turn = songs.map(song => song.last_turn).min()
-  in_turn = songs.filter(song => turn == song.last_turn)
+  turn = songs.map(song => (song.is_repeat, song.last_turn)).min()
+  in_turn = songs.filter(song => turn == (song.is_repeat, song.last_turn))
   other_artists = in_turn.filter(song => song.artist != previous)
   if other_artists.is_empty() { in_turn } else { other_artists }
 }

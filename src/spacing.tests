@@ -50,6 +50,17 @@ test "a choice leaves room for someone who only has one artist" (seed: u64) {
   expect clashes_in_round(entries_of(songs), seed) == 0
 }
 
+test "songs that were added late are ordered to suit the repeats that follow them" (seed: u64) {
+  queued = entries_of([(0, 0), (0, 1), (0, 0), (0, 2)])
+  var history = shuffle.new_history(), rng = random.new(seed)
+  for played in [0, 1, 1] { history.record(queued[..2], queued[played]) }
+
+  // Both late songs go before the first entry, so the one that shares its artist has to lead.
+  var choices = history.choices(queued)
+  rng.shuffle(edit choices)
+  expect best_choice(history, queued, choices) == queued[2]
+}
+
 test "in a small queue, artists are separated whenever any fair order does it" (seed: u64) {
   var rng = random.new(seed)
   for _ in 0..20 {
