@@ -3,7 +3,7 @@ import random
 // Plays one round, and returns how often an artist followed themselves.
 fn clashes_in_round(queued: [Entry], seed: u64) -> Int {
   var history = shuffle.new_history(), rng = random.new(seed), clashes = 0
-  for _ in queued {
+  for _ in Set.of(queued.map(entry => entry.track)) {
     var choices = history.choices(queued)
     rng.shuffle(edit choices)
     entry = best_choice(history, queued, choices)
@@ -48,6 +48,14 @@ test "a lone track is saved to come between two by one artist" (seed: u64) {
 test "a choice leaves room for someone who only has one artist" (seed: u64) {
   songs = [(0, 0), (0, 1), (0, 2), (1, 0), (1, 0)]
   expect clashes_in_round(entries_of(songs), seed) == 0
+}
+
+test "it matters which of an artist's songs I play, if someone else has queued one too" (
+  seed: u64,
+) {
+  songs = [("ann", 9), ("ann", 10), ("bob", 3), ("cat", 3), ("cat", 2), ("cat", 6)]
+  queued = List.filled_by(songs.size, i => Entry { id: i, owner: songs[i].0, track: songs[i].1 })
+  expect clashes_in_round(queued, seed) == 0
 }
 
 test "songs that were added late are ordered to suit the repeats that follow them" (seed: u64) {
