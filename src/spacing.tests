@@ -1,9 +1,18 @@
 import random
 
-// Plays one round, and returns how often an artist followed themselves.
+// Plays the first round, and returns how often an artist followed themselves.
 fn clashes_in_round(queued: [Entry], seed: u64) -> Int {
-  var history = shuffle.new_history(), rng = random.new(seed), clashes = 0
-  for _ in Set.of(queued.map(entry => entry.track)) {
+  history = shuffle.new_history()
+  clashes_in(tracks_left(history, queued), history, queued, seed)
+}
+
+fn tracks_left(history: History, queued: [Entry]) -> Int {
+  Set.of(history.unplayed(queued).map(entry => entry.track)).size
+}
+
+fn clashes_in(play_count: Int, earlier: History, queued: [Entry], seed: u64) -> Int {
+  var history = copy earlier, rng = random.new(seed), clashes = 0
+  for _ in 0..play_count {
     var choices = history.choices(queued)
     rng.shuffle(edit choices)
     entry = best_choice(history, queued, choices)
@@ -39,6 +48,42 @@ fn can_be_separated(played: [Entry], left: [Entry]) -> Bool {
 
 fn last_play(played: [Entry], person: Person) -> Int {
   played.find_last_where(entry => entry.owner == person) else -1
+}
+
+// Tries every order that shuffle's own rules allow.
+fn fewest_possible(play_count: Int, history: History, queued: [Entry]) -> Int {
+  if play_count == 0 { return 0 }
+  outcomes = history.choices(queued).map(entry => {
+    var next = copy history
+    next.record(queued, entry)
+    clash = if history.previous_artist() == catalog.artist_of(entry.track) { 1 } else { 0 }
+    clash + fewest_possible(play_count - 1, next, queued)
+  })
+
+  outcomes.min() else panic("the queue is empty")
+}
+
+// A few songs, which people may share. Some may have played, before the rest were added.
+fn small_queue(edit rng: random.Rng) -> (History, List<Entry>) {
+  queued = List.filled_by(rng.between(2, 7), id => {
+    Entry { id, track: [1, 2, 3, 6, 7, 8, 11][rng.below(7)], owner: "p{rng.below(3)}" }
+  })
+
+  var history = shuffle.new_history()
+  early = queued[..rng.between(1, queued.size)]
+  for _ in 0..rng.below(8) { history.record(early, early[rng.below(early.size)]) }
+  (history, queued)
+}
+
+test "from any point, the rest of a small queue's round has the fewest clashes possible" (
+  seed: u64,
+) {
+  var rng = random.new(seed)
+  for _ in 0..20 {
+    (history, queued) = small_queue(edit rng)
+    left = tracks_left(history, queued)
+    expect clashes_in(left, history, queued, seed) == fewest_possible(left, history, queued)
+  }
 }
 
 test "a lone track is saved to come between two by one artist" (seed: u64) {
