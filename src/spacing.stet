@@ -15,6 +15,10 @@ const total_effort = 30_000
 // An entry that's still to play. A number stands for the owner, so that songs are cheap to copy.
 data Song { track: TrackId, artist: Artist, owner: Int, last_turn: Int, is_repeat: Bool }
 
+// Songs of one kind lead to the same clashes, so only one of each is tried. A track that someone
+// else has queued too is a kind of its own, since playing it also takes it from them.
+data Kind { owner: Int, artist: Artist, shared_track: TrackId? }
+
 // Returns the first of `choices` that leads to the fewest clashes that the search can find.
 pub fn best_choice(history: History, queued: [Entry], choices: [Entry]) -> Entry {
   require not choices.is_empty()
@@ -25,10 +29,10 @@ pub fn best_choice(history: History, queued: [Entry], choices: [Entry]) -> Entry
   unplayed = history.unplayed(queued)
   songs = Set.of(unplayed.map(entry => song_of(entry, history, repeats, edit owners))).keys()
 
-  var best = 0, fewest = songs.size, spent = 0, tried = Set<(Int, Artist)>()
+  var best = 0, fewest = songs.size, spent = 0, tried = Set<Kind>()
   for index, choice in choices {
     song = song_of(choice, history, repeats, edit owners)
-    if not tried.add((song.owner, song.artist)) { continue }
+    if not tried.add(kind_of(song, songs)) { continue }
 
     var effort = 0
     clashes = fewest_clashes(songs_after(songs, song), song.artist, fewest, edit effort)
@@ -60,6 +64,12 @@ fn song_of(
   }
 }
 
+fn kind_of(song: Song, songs: [Song]) -> Kind {
+  is_shared = songs.any(other => other.track == song.track and other.owner != song.owner)
+  shared_track = if is_shared { song.track } else { none }
+  Kind { owner: song.owner, artist: song.artist, shared_track }
+}
+
 // The fewest clashes that were found in any fair order of `songs`, or `to_beat` if that's no more.
 // allow(may-not-terminate): each level removes a track, and the catalog only has so many.
 fn fewest_clashes(songs: [Song], previous: Artist, to_beat: Int, edit effort: Int) -> Int {
@@ -73,9 +83,9 @@ fn fewest_clashes(songs: [Song], previous: Artist, to_beat: Int, edit effort: In
   var next = next_songs(songs, previous)
   next.sort_by_int(song => -counts[Int(song.artist)])
 
-  var fewest = to_beat, tried = Set<(Int, Artist)>()
+  var fewest = to_beat, tried = Set<Kind>()
   for song in next {
-    if not tried.add((song.owner, song.artist)) { continue }
+    if not tried.add(kind_of(song, songs)) { continue }
     clash = if song.artist == previous { 1 } else { 0 }
     later = fewest_clashes(songs_after(songs, song), song.artist, fewest - clash, edit effort)
     fewest = min(fewest, clash + later)
