@@ -103,6 +103,11 @@ test "it matters which of an artist's songs I play, if someone else has queued o
   expect clashes_in_round(queued, seed) == 0
 }
 
+test "a round doesn't end with the artist who has to open the next" (seed: u64) {
+  queued = entries_of([(0, 0), (1, 0), (1, 1), (1, 2)])
+  expect clashes_in(12, shuffle.new_history(), queued, seed) == 0
+}
+
 test "songs that were added late are ordered to suit the repeats that follow them" (seed: u64) {
   queued = entries_of([(0, 0), (0, 1), (0, 0), (0, 2)])
   var history = shuffle.new_history(), rng = random.new(seed)
