@@ -82,7 +82,11 @@ test "from any point, the rest of a small queue's round has the fewest clashes p
   for _ in 0..20 {
     (history, queued) = small_queue(edit rng)
     left = tracks_left(history, queued)
-    expect clashes_in(left, history, queued, seed) == fewest_possible(left, history, queued)
+
+    // That holds with the next round's first track, and without it.
+    for count in [left, left + 1] {
+      expect clashes_in(count, history, queued, seed) == fewest_possible(count, history, queued)
+    }
   }
 }
 
