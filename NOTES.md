@@ -21,6 +21,9 @@ SPEC.md is a short brief. These are the readings that were chosen, and the owner
   can get more plays for a song by adding it again. With shuffle off, each copy plays.
 - **What if taking turns and separating artists disagree?** Turns win. An artist plays twice running
   if the person whose turn it is has nothing else left in the round.
+- **How far should shuffle look ahead to separate artists?** To the first track of the next round.
+  So how one round ends can still force an artist to play twice running later in the next. Planning
+  further would keep other callers waiting for longer, and any edit spoils the plan.
 - **What does removing the current track do?** It leaves the queue and plays to its end. `skip` is
   what cuts a track short.
 - **How far back is "just before" a wait?** Back to the connection's greeting, or to the last wait

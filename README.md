@@ -70,7 +70,7 @@ Until there has been a reply, use the first connection's greeting.
 and one that's added joins the round under way. Of the tracks left in a round, those that haven't
 played since they were queued go before the repeats. The turn goes to whoever has waited longest and
 has a track that may play. Among their tracks, it avoids the artist who has just played, and looks
-ahead so as not to leave one artist's tracks together at the end.
+ahead so as not to leave one artist's tracks together at the end, or at the start of the next round.
 
 **Errors.** After `no-name`, `no-such-entry`, `no-such-position`, `no-such-version`, `not-playing`,
 `queue-empty` or `queue-full`, the connection stays open. `bad-request` closes it, so that the rest
@@ -116,9 +116,11 @@ the order that they arrived, whose name a connection goes by, and writing replie
 
 Only tested:
 - With shuffle off, where play starts, and where it goes on once the current entry has been removed.
-- That shuffle's order is random, and that a round doesn't open with the track that closed the last.
-- Looking ahead. Its search is bounded, so with several people and a long queue it may miss an order
-  that separates every artist. In the tests it never does for up to nine tracks, or for one person.
+- That shuffle's order is random, and that a round doesn't open with the track that closed the last
+  if its owner has another.
+- Looking ahead. It sees no further than the next round's first track, and its search is bounded, so
+  it may miss an order that separates every artist. As far as it sees, the tests find no better
+  order for up to seven entries, or for one person.
 - That the server brings the player up to the real time, both unasked and before each request.
 
 **Waiting.** Proved:

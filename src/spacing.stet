@@ -1,6 +1,7 @@
-// Chooses among the entries that shuffle allows, by looking ahead through the round. Without that,
-// tracks by A, A and B could start with B, and leave the two by A together. It only chooses among
-// fair entries, so a mistake here can't break a rule of shuffle.stet.
+// Chooses among the entries that shuffle allows, by looking ahead through the round and to the
+// first track of the next. Without that, tracks by A, A and B could start with B, and leave the two
+// by A together. It only chooses among fair entries, so a mistake here can't break a rule of
+// shuffle.stet.
 //
 // A "clash" is an artist playing twice running.
 import ./catalog { Artist, TrackId }
@@ -12,12 +13,23 @@ import ./shuffle { History }
 const effort_per_choice = 2000
 const total_effort = 30_000
 
+// A clash that opens the next round costs less, since the queue may have changed by then.
+const clash_cost = 2
+const opening_clash_cost = 1
+
 // An entry that's still to play. A number stands for the owner, so that songs are cheap to copy.
-data Song { track: TrackId, artist: Artist, owner: Int, last_turn: Int, is_repeat: Bool }
+data Song { track: TrackId, artist: Artist, owner: Int, is_repeat: Bool }
 
 // Songs of one kind lead to the same clashes, so only one of each is tried. A track that someone
 // else has queued too is a kind of its own, since playing it also takes it from them.
 data Kind { owner: Int, artist: Artist, shared_track: TrackId? }
+
+type Search {
+  next_round: List<Song>,
+  last_turns: List<Int>,  // by owner, in the order of play that's being tried
+  latest_turn: Int,
+  effort: Int = 0,
+}
 
 // Returns the first of `choices` that leads to the fewest clashes that the search can find.
 pub fn best_choice(history: History, queued: [Entry], choices: [Entry]) -> Entry {
@@ -27,39 +39,41 @@ pub fn best_choice(history: History, queued: [Entry], choices: [Entry]) -> Entry
   var owners = Map<Person, Int>()
   repeats = history.repeats(queued)
   unplayed = history.unplayed(queued)
-  songs = Set.of(unplayed.map(entry => song_of(entry, history, repeats, edit owners))).keys()
+  songs = songs_of(unplayed, repeats, edit owners)
+  next_repeats = repeats.union(Set.of(songs.map(song => song.track)))
+  next_round = songs_of(queued, next_repeats, edit owners)
+  last_turns: List<Int> = owners.map((person, _) => history.last_turn(person))
+  var search = Search { next_round, last_turns, latest_turn: history.turn_count }
 
-  var best = 0, fewest = songs.size, spent = 0, tried = Set<Kind>()
+  var best = 0, lowest = songs.size * clash_cost, spent = 0, tried = Set<Kind>()
   for index, choice in choices {
-    song = song_of(choice, history, repeats, edit owners)
+    song = song_of(choice, repeats, edit owners)
     if not tried.add(kind_of(song, songs)) { continue }
 
-    var effort = 0
-    clashes = fewest_clashes(songs_after(songs, song), song.artist, fewest, edit effort)
-    if clashes < fewest {
+    search.effort = 0
+    cost = search.cost_after(song, songs, lowest)
+    if cost < lowest {
       best = index
-      fewest = clashes
+      lowest = cost
     }
 
-    spent += effort
-    if fewest == 0 or spent >= total_effort { break }
+    spent += search.effort
+    if lowest == 0 or spent >= total_effort { break }
   }
 
   choices[best]
 }
 
-fn song_of(
-  entry: Entry,
-  history: History,
-  repeats: Set<TrackId>,
-  edit owners: Map<Person, Int>,
-) -> Song {
+fn songs_of(entries: [Entry], repeats: Set<TrackId>, edit owners: Map<Person, Int>) -> List<Song> {
+  Set.of(entries.map(entry => song_of(entry, repeats, edit owners))).keys()
+}
+
+fn song_of(entry: Entry, repeats: Set<TrackId>, edit owners: Map<Person, Int>) -> Song {
   next_number = owners.size
   Song {
     track: entry.track,
     artist: catalog.artist_of(entry.track),
     owner: owners.get_or_insert(entry.owner, next_number),
-    last_turn: history.last_turn(entry.owner),
     is_repeat: repeats.has(entry.track),
   }
 }
@@ -70,48 +84,51 @@ fn kind_of(song: Song, songs: [Song]) -> Kind {
   Kind { owner: song.owner, artist: song.artist, shared_track }
 }
 
-// The fewest clashes that were found in any fair order of `songs`, or `to_beat` if that's no more.
+// The lowest cost of what's left of `songs` once `played` has had its turn.
+fn Search.cost_after(edit self, played: Song, songs: [Song], to_beat: Int) -> Int {
+  @latest_turn += 1
+  earlier_turn = replace(edit @last_turns[played.owner], @latest_turn)
+  cost = @lowest_cost(songs.filter(song => song.track != played.track), played.artist, to_beat)
+  @last_turns[played.owner] = earlier_turn
+  cost
+}
+
+// The lowest cost that was found in any fair order of `songs`, or at least `to_beat` if none is
+// lower than that.
 // allow(may-not-terminate): each level removes a track, and the catalog only has so many.
-fn fewest_clashes(songs: [Song], previous: Artist, to_beat: Int, edit effort: Int) -> Int {
-  if songs.is_empty() { return 0 }
-  effort += songs.size
+fn Search.lowest_cost(edit self, songs: [Song], previous: Artist, to_beat: Int) -> Int {
+  if songs.is_empty() {
+    @effort += @next_round.size
+    must_clash = @next_songs(@next_round, previous).all(song => song.artist == previous)
+    return if must_clash { opening_clash_cost } else { 0 }
+  }
+
+  @effort += songs.size
   counts = tracks_by_artist(songs)
-  unavoidable = unavoidable_clashes(counts, previous)
+  unavoidable = unavoidable_clashes(counts, previous) * clash_cost
   if to_beat <= unavoidable { return to_beat }
 
   // The artist with the most tracks left is the hardest to separate, and is tried first.
-  var next = next_songs(songs, previous)
+  var next = @next_songs(songs, previous)
   next.sort_by_int(song => -counts[Int(song.artist)])
 
-  var fewest = to_beat, tried = Set<Kind>()
+  var lowest = to_beat, tried = Set<Kind>()
   for song in next {
     if not tried.add(kind_of(song, songs)) { continue }
-    clash = if song.artist == previous { 1 } else { 0 }
-    later = fewest_clashes(songs_after(songs, song), song.artist, fewest - clash, edit effort)
-    fewest = min(fewest, clash + later)
-    if fewest <= unavoidable or effort >= effort_per_choice { break }
+    cost = if song.artist == previous { clash_cost } else { 0 }
+    lowest = min(lowest, cost + @cost_after(song, songs, lowest - cost))
+    if lowest <= unavoidable or @effort >= effort_per_choice { break }
   }
 
-  fewest
+  lowest
 }
 
 // What `History.choices` would allow.
-fn next_songs(songs: [Song], previous: Artist) -> List<Song> {
-  turn = songs.map(song => (song.is_repeat, song.last_turn)).min()
-  in_turn = songs.filter(song => turn == (song.is_repeat, song.last_turn))
+fn Search.next_songs(self, songs: [Song], previous: Artist) -> List<Song> {
+  turn = songs.map(song => (song.is_repeat, @last_turns[song.owner])).min()
+  in_turn = songs.filter(song => turn == (song.is_repeat, @last_turns[song.owner]))
   other_artists = in_turn.filter(song => song.artist != previous)
   if other_artists.is_empty() { in_turn } else { other_artists }
-}
-
-// What's left of the round once `played` has had its turn.
-fn songs_after(songs: [Song], played: Song) -> List<Song> {
-  latest_turn = songs.map(song => song.last_turn).max() else panic("`played` is among the songs")
-  var rest = songs.filter(song => song.track != played.track)
-  for edit song in rest {
-    if song.owner == played.owner { song.last_turn = latest_turn + 1 }
-  }
-
-  rest
 }
 
 // How many different tracks each artist has, by the artist's position.
