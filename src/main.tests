@@ -1,7 +1,7 @@
 // These tests run the real main on a simulated network and clock, so a wait takes no time and a
 // race can be repeated.
 import tasks
-import server/scenarios { checkpoint, close, send_sigterm, wait, write_bytes }
+import server/scenarios { checkpoint, close, kill, send_sigterm, start, wait, write_bytes }
 import ./changes { Topic }
 
 with scenarios
@@ -31,6 +31,11 @@ fn queued_ids() -> Text {
 fn status(label: Str) -> Text? {
   rows = send("observer", "status\n")
   Text(try rows.lines().filter_map(row => row.strip_prefix("{label}\t")).first())
+}
+
+fn version_in(reply: Str) -> Int {
+  reply.lines().filter_map(row => row.strip_prefix("version\t")?.to_int()).first()
+    else panic("the reply has no version")
 }
 
 test "a search lists the tracks that match" {
@@ -409,5 +414,19 @@ test "a shutdown doesn't wait for a caller that's idle, waiting or partway throu
     for name in ["a", "b", "c", "d"] {
       expect receive(name) == "error stopping: the server is shutting down\n"
     }
+  })
+}
+
+test "a version from before a restart doesn't hide what has changed since" {
+  with_server(() => {
+    _ = send("w", "ping\n")
+    _ = send("a", "name ann\nadd t1\n")
+    version = version_in(send("w", "wait queue\n"))
+    for name in ["a", "w"] { close(name) }
+    kill()
+    start([])
+
+    _ = send("a", "name bob\nadd t2\n")
+    expect send("w", "wait queue since {version}\n").starts_with("changed\tqueue\n")
   })
 }
