@@ -13,11 +13,13 @@ server = subprocess.Popen(
 try:
     server.stdout.readline()
     caller = socket.create_connection(("127.0.0.1", port), timeout=630)
+    replies = caller.makefile("rb")
+    first = int(replies.readline().removeprefix(b"music-queue\t"))
     began = time.monotonic()
     caller.sendall(b"wait\n")
     caller.shutdown(socket.SHUT_WR)
-    reply = caller.makefile("rb").read()
-    assert reply == b"music-queue\t0\nversion\t0\nok\n", reply
+    reply = replies.read()
+    assert reply == b"version\t%d\nok\n" % first, reply
     assert 600 <= time.monotonic() - began <= 605
 finally:
     server.terminate()

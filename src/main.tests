@@ -38,6 +38,8 @@ fn version_in(reply: Str) -> Int {
     else panic("the reply has no version")
 }
 
+fn current_version() -> Int { version_in(send("observer", "status\n")) }
+
 test "a search lists the tracks that match" {
   with_server(() => {
     expect send("a", "search toner\r\n") == "track\tt2\t214\tPaper Jam\tToner Low\nok\n"
@@ -82,13 +84,14 @@ test "of the callers who remove an entry at once, just one succeeds" {
 
 test "the clock runs through the queue, and edits don't restart the current track" {
   with_server(() => {
+    first = current_version()
     expect status("state") == "stopped"
     _ = send("a", "name ann\nadd t2\nadd t1\nplay\n")
     wait(100s)
     expect send("a", "add t3 1\nmove e1 1\nremove e1\nstatus\n")
       == "added\te3\nok\nok\nok\n"
         + "state\tplaying\ncurrent\te1\tann\tt2\t214\tPaper Jam\tToner Low\nelapsed\t100\n"
-        + "shuffle\toff\nversion\t6\nok\n"
+        + "shuffle\toff\nversion\t{first + 6}\nok\n"
 
     wait(120s)
     expect status("current") == "e3\tann\tt3\t243\tPaper Jam\tDuplex Heart"
@@ -174,97 +177,106 @@ test "lists that are sent at once don't mix, and nobody sees half of one" {
 
 test "a wait sleeps for as long as it takes, and reports what changed" {
   with_server(() => {
+    first = current_version()
     expect send("w", "wait\n") == ""
     wait(1h, jumps: 10)
     expect receive("w") == ""
     _ = send("a", "name ann\nlist\nadd t1\nplay\nend\n")
-    expect receive("w") == "changed\tqueue\nchanged\tplayer\nversion\t1\nok\n"
+    expect receive("w") == "changed\tqueue\nchanged\tplayer\nversion\t{first + 1}\nok\n"
     expect send("w", "ping\n") == "ok\n"  // The sleep didn't count as idle time.
   })
 }
 
 test "a change made before a wait is reported, and only once" {
   with_server(() => {
+    first = current_version()
     _ = send("w", "ping\n")
     _ = send("a", "name ann\nadd t1\n")
-    expect send("w", "status\nwait\n").ends_with("ok\nchanged\tqueue\nversion\t1\nok\n")
+    expect send("w", "status\nwait\n").ends_with("ok\nchanged\tqueue\nversion\t{first + 1}\nok\n")
     expect send("w", "wait\n") == ""
   })
 }
 
 test "a wait for one topic keeps the others for later" {
   with_server(() => {
+    first = current_version()
     _ = send("w", "wait player\n")
     _ = send("a", "name ann\nadd t1\n")
     expect receive("w") == ""
     _ = send("a", "play\n")
-    expect receive("w") == "changed\tplayer\nversion\t2\nok\n"
-    expect send("w", "wait\n") == "changed\tqueue\nversion\t2\nok\n"
+    expect receive("w") == "changed\tplayer\nversion\t{first + 2}\nok\n"
+    expect send("w", "wait\n") == "changed\tqueue\nversion\t{first + 2}\nok\n"
   })
 }
 
 test "a caller that reconnects can wait from the version that it last saw" {
   with_server(() => {
+    first = current_version()
     _ = send("a", "name ann\nadd t1\nplay\n")
-    expect send("w", "wait since 1\n") == "changed\tplayer\nversion\t2\nok\n"
-    expect send("x", "wait since 2\n") == "" and send("y", "wait\n") == ""
-    expect send("z", "wait since 3\n")
+    expect send("w", "wait since {first + 1}\n") == "changed\tplayer\nversion\t{first + 2}\nok\n"
+    expect send("x", "wait since {first + 2}\n") == "" and send("y", "wait\n") == ""
+    expect send("z", "wait since {first + 3}\n")
       == "error no-such-version: this server hasn't reached that version\n"
   })
 }
 
 test "a reply's version only covers the topics that its wait named" {
   with_server(() => {
+    first = current_version()
     _ = send("w", "ping\n")
     _ = send("a", "name ann\nadd t1\nplay\n")
-    expect send("w", "wait player\n") == "changed\tplayer\nversion\t2\nok\n"
+    expect send("w", "wait player\n") == "changed\tplayer\nversion\t{first + 2}\nok\n"
     close("w")
 
-    // The queue changed at version 1, so it's asked for from the old connection's greeting.
-    expect send("w", "wait player queue since 2\n") == ""
-    expect send("x", "wait queue since 0\n") == "changed\tqueue\nversion\t2\nok\n"
+    // The queue changed before the player, so it's asked for from the old connection's greeting.
+    expect send("w", "wait player queue since {first + 2}\n") == ""
+    expect send("x", "wait queue since {first}\n") == "changed\tqueue\nversion\t{first + 2}\nok\n"
   })
 }
 
 test "since leaves other topics alone, and one that's refused changes nothing" {
   with_server(() => {
+    first = current_version()
     _ = send("w", "ping\n")
     _ = send("a", "name ann\nadd t1\nplay\nshuffle on\n")
-    expect send("w", "wait since 4\n").starts_with("error no-such-version")
-    expect send("w", "wait queue since 3\nping\n") == "version\t3\nok\nok\n"
-    expect send("w", "wait\n") == "changed\tplayer\nchanged\tshuffle\nversion\t3\nok\n"
+    expect send("w", "wait since {first + 4}\n").starts_with("error no-such-version")
+    expect send("w", "wait queue since {first + 3}\nping\n") == "version\t{first + 3}\nok\nok\n"
+    expect send("w", "wait\n") == "changed\tplayer\nchanged\tshuffle\nversion\t{first + 3}\nok\n"
   })
 }
 
 test "the end of a track wakes a waiter, even one that followed a pause" {
   with_server(() => {
+    first = current_version()
     _ = send("a", "name ann\nadd t59\nplay\npause\n")
     wait(1m)
     resumed = checkpoint()
     _ = send("a", "play\n")
     _ = send("w", "wait\n")
-    expect write_bytes("w", "", 1m).bytes() == "changed\tplayer\nversion\t5\nok\n"
+    expect write_bytes("w", "", 1m).bytes() == "changed\tplayer\nversion\t{first + 5}\nok\n"
     expect 20_000 <= checkpoint().at - resumed.at <= 20_200
   })
 }
 
 test "a skip to a shorter track brings the next wake forward" {
   with_server(() => {
+    first = current_version()
     _ = send("a", "name ann\nadd t10\nadd t57\nplay\n")
     skipped = checkpoint()
     _ = send("a", "skip\n")
     _ = send("w", "wait\n")
-    expect write_bytes("w", "", 1m).bytes() == "changed\tplayer\nversion\t5\nok\n"
+    expect write_bytes("w", "", 1m).bytes() == "changed\tplayer\nversion\t{first + 5}\nok\n"
     expect 5000 <= checkpoint().at - skipped.at <= 5200
   })
 }
 
 test "a failed list wakes nobody, and another command ends a wait" {
   with_server(() => {
+    first = current_version()
     _ = send("w", "wait\n")
     _ = send("a", "name ann\nlist\nadd t1\nremove e9\nend\nclear\npause\n")
     expect receive("w") == ""
-    expect send("w", "ping\n") == "version\t0\nok\nok\n"
+    expect send("w", "ping\n") == "version\t{first}\nok\nok\n"
   })
 }
 
@@ -272,11 +284,12 @@ test "a blank line doesn't end a wait, however it arrives" {
   pieces: List<Text> =
     each(["wait\n\n"], ["wait\n", " \t\r\n\n"], ["wait\r\n\r", "\n"], ["wait\n "])
   with_server(() => {
+    first = current_version()
     for piece in pieces { expect send("w", piece) == "" }
     wait(1h, jumps: 10)
     expect receive("w") == ""
     _ = send("a", "shuffle on\n")
-    expect receive("w") == "changed\tshuffle\nversion\t1\nok\n"
+    expect receive("w") == "changed\tshuffle\nversion\t{first + 1}\nok\n"
     expect send("w", "ping\n") == "ok\n"
   })
 }
@@ -284,23 +297,27 @@ test "a blank line doesn't end a wait, however it arrives" {
 test "a line that follows blank ones ends a wait, and is answered after it" {
   (line, answer) = each(("  ping", "ok\n"), ("dance", "error bad-request: unknown command\n"))
   with_server(() => {
+    first = current_version()
     expect send("w", "wait\n\n") == ""
-    expect send("w", "\n{line}\n") == "version\t0\nok\n{answer}"
+    expect send("w", "\n{line}\n") == "version\t{first}\nok\n{answer}"
   })
 }
 
 test "a change that races with the start of a wait is reported to every waiter" {
   with_server(() => {
+    first = current_version()
     for i in 0..4 { _ = send("caller-{i}", "name p{i}\n") }
     answers = simulate(only: [], () => tasks.map_index(4, i => {
       send("caller-{i}", if i == 1 { "add t1\n" } else { "wait\n" })
     }))
 
-    for i in [0, 2, 3] { expect answers[i] == "changed\tqueue\nversion\t1\nok\n" }
+    for i in [0, 2, 3] {
+      expect answers[i] == "changed\tqueue\nversion\t{first + 1}\nok\n"
+    }
   })
 }
 
-type Step = change(Topic) | fail_list | ask(Follower) | reconnect(Follower)
+type Step = change(Topic) | fail_list | ask(Follower) | reconnect(Follower) | restart
 type Steps = List<Step> where it.size <= 24
 
 // Scripts that each follow some topics, and come back with the version from their last reply.
@@ -310,28 +327,43 @@ table Follower | topics: Str {
   logger       | "queue player shuffle"
 }
 
-test "a script hears of each change once, however often it reconnects" (steps: Steps) {
+// With two entries and the clock held, each of the next test's commands changes just its own topic.
+fn load_paused_queue() -> Int {
+  _ = send("a", "name ann\nlist\nadd t1\nadd t2\nplay\npause\nend\n")
+  current_version()
+}
+
+test "a script hears of each change once, across any reconnections and restarts" (steps: Steps) {
   with_server(() => {
-    // With two entries and the clock held, each command below changes just its own topic.
-    _ = send("a", "name ann\nlist\nadd t1\nadd t2\nplay\npause\nend\n")
-    var made = List<Topic>(), told = [0; 3], is_connected = [false; 3]
+    var version = load_paused_queue(), is_shuffled = false, made = List<Topic>()
+    var told = [0; 3], told_version = [version; 3], is_connected = [false; 3]
     for step in steps + Follower.all.map(follower => Step.ask(follower)) {
-      version = made.size + 1
       match step {
         :change(topic) => {
+          if topic == :shuffle { is_shuffled = not is_shuffled }
           command = match topic {
             :queue => "add t3"
             :player => "skip"
-            :shuffle => if made.count(earlier => earlier == :shuffle) % 2 == 0 {
-              "shuffle on"
-            } else {
-              "shuffle off"
-            }
+            :shuffle => if is_shuffled { "shuffle on" } else { "shuffle off" }
           }
 
           expect send("a", "{command}\n").ends_with("ok\n")
           made.push(topic)
-          expect status("version") == "{version + 1}"
+          version += 1
+          expect current_version() == version
+        }
+        :restart => {
+          for name in ["a", "observer"] { close(name) }
+          for follower in Follower.all {
+            if is_connected[Int(follower)] { close(follower.name) }
+          }
+
+          kill()
+          start([])
+          version = load_paused_queue()
+          is_shuffled = false
+          is_connected = [false; 3]
+          made.extend(Topic.all)
         }
         :fail_list => expect send("a", "list\nskip\nclear\nremove e1\nend\n").starts_with("error")
         :reconnect(follower) => {
@@ -344,13 +376,14 @@ test "a script hears of each change once, however often it reconnects" (steps: S
             expect write_bytes(follower.name, "", 1s).bytes() == "music-queue\t{version}\n"
           }
 
-          since = if is_connected[at] { "" } else { " since {told[at] + 1}" }
+          since = if is_connected[at] { "" } else { " since {told_version[at]}" }
           rows = follower.topics.words()
             .filter(word => made[told[at]..].any(topic => topic.name == word))
             .map(word => "changed\t{word}\n")
           expect send(follower.name, "wait {follower.topics}{since}\nping\n")
             == "{rows.join("")}version\t{version}\nok\nok\n"
           told[at] = made.size
+          told_version[at] = version
           is_connected[at] = true
         }
       }
@@ -360,10 +393,11 @@ test "a script hears of each change once, however often it reconnects" (steps: S
 
 test "shuffle takes turns as tracks end, and switching it is reported" {
   with_server(() => {
+    first = current_version()
     _ = send("w", "wait shuffle\n")
     _ = send("a", "name ann\nadd t1\nadd t2\nadd t6\nname bob\nadd t11\nadd t12\nadd t16\n")
     expect send("a", "play\nshuffle on\n") == "ok\nok\n"
-    expect receive("w") == "changed\tshuffle\nversion\t8\nok\n"
+    expect receive("w") == "changed\tshuffle\nversion\t{first + 8}\nok\n"
     expect status("shuffle") == "on"
 
     var owners = List<Text>(), tracks = Set<Text>()
@@ -382,8 +416,9 @@ test "shuffle takes turns as tracks end, and switching it is reported" {
 
 test "a bad line closes the connection, and what follows it isn't run" {
   with_server(() => {
+    first = current_version()
     answer = write_bytes("a", "dance\nping\n", 1s)
-    expect answer.bytes() == "music-queue\t0\nerror bad-request: unknown command\n"
+    expect answer.bytes() == "music-queue\t{first}\nerror bad-request: unknown command\n"
     expect answer.is_closed()
 
     expect send("b", "search {"x".repeat(1017)}\n") == "ok\n"

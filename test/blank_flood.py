@@ -13,8 +13,9 @@ flood_seconds = 4
 def connect():
     caller = socket.create_connection(("127.0.0.1", port), timeout=30)
     replies = caller.makefile("rb")
-    assert replies.readline() == b"music-queue\t0\n"
-    return caller, replies
+    greeting, version = replies.readline().split(b"\t")
+    assert greeting == b"music-queue"
+    return caller, replies, int(version)
 
 
 def flood(caller):
@@ -28,8 +29,9 @@ server = subprocess.Popen(
 )
 try:
     server.stdout.readline()
-    waiter, news = connect()
-    other, replies = connect()
+    waiter, news, first = connect()
+    other, replies, version = connect()
+    assert version == first
     waiter.sendall(b"wait\n")
     flooding = threading.Thread(target=flood, args=[waiter])
     flooding.start()
@@ -41,7 +43,8 @@ try:
         time.sleep(0.01)
 
     other.sendall(b"shuffle on\n")
-    assert [news.readline() for _ in range(3)] == [b"changed\tshuffle\n", b"version\t1\n", b"ok\n"]
+    reply = b"".join(news.readline() for _ in range(3))
+    assert reply == b"changed\tshuffle\nversion\t%d\nok\n" % (first + 1), reply
 finally:
     server.terminate()
     server.wait()

@@ -12,8 +12,9 @@ fn main() {
     else panic("the server didn't start")
   if Exec.stream(server, :output)?.next() is none { panic("the server didn't start") }
 
-  track_end_reaches_half_closed_waiter(port)
-  one_change_wakes_many_waiters(port)
+  first = read_greeting(net.connect("127.0.0.1", port))
+  track_end_reaches_half_closed_waiter(port, first)
+  one_change_wakes_many_waiters(port, first)
   largest_requests(port)
 
   // A shutdown ends that kind of wait too.
@@ -23,26 +24,27 @@ fn main() {
   check(read_reply(sleeper), "error stopping: the server is shutting down\n")
 }
 
-fn track_end_reaches_half_closed_waiter(port: net.Port) {
+fn track_end_reaches_half_closed_waiter(port: net.Port, first: Int) {
   client = connect(port)
   check(ask(client, "name ann\n"), "ok\n")
   began = Clock.monotonic()
   check(ask(client, "list\nadd t56\nadd t1\nplay\nend\n"), "added\te1\nadded\te2\nok\n")
-  waiters = [half_closed(port, "wait since 1\n"), half_closed(port, "wait since 1\n\n")]
+  request = "wait since {first + 1}\n"
+  waiters = [half_closed(port, request), half_closed(port, "{request}\n")]
   for waiter in waiters {
-    check(read_reply(waiter), "changed\tplayer\nversion\t2\nok\n")
+    check(read_reply(waiter), "changed\tplayer\nversion\t{first + 2}\nok\n")
   }
 
   if Clock.monotonic() - began < 2s { panic("a track of two seconds ended early") }
 }
 
-fn one_change_wakes_many_waiters(port: net.Port) {
+fn one_change_wakes_many_waiters(port: net.Port, first: Int) {
   var waiters = List<net.Conn>()
   for _ in 0..300 { waiters.push(connect(port)) }
   for waiter in waiters { waiter.add("wait shuffle\n".bytes) }
   check(ask(connect(port), "shuffle on\n"), "ok\n")
   for waiter in waiters {
-    check(read_reply(waiter), "changed\tshuffle\nversion\t3\nok\n")
+    check(read_reply(waiter), "changed\tshuffle\nversion\t{first + 3}\nok\n")
   }
 }
 
@@ -76,8 +78,14 @@ fn half_closed(port: net.Port, request: Str) -> net.Conn {
 
 fn connect(port: net.Port) -> net.Conn {
   client = net.connect("127.0.0.1", port)
-  if not (client.next() else []).starts_with("music-queue\t") { panic("no greeting") }
+  _ = read_greeting(client)
   client
+}
+
+// Returns the greeting's version.
+fn read_greeting(client: net.Conn) -> Int {
+  greeting = client.next() else panic("the connection was closed")
+  greeting.strip_prefix("music-queue\t")?.trim_end().to_int() else panic("no greeting")
 }
 
 fn ask(client: net.Conn, request: Str) -> Text {
