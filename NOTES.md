@@ -8,9 +8,6 @@ SPEC.md is a short brief. These are the readings that were chosen, and the owner
   isn't told of the queue. Holding the version back for topics that nobody asked about would give a
   script that only follows the player the same news twice. To cover both, a reply would need a
   version for each topic, which changes the protocol.
-- **Should `since` notice a restart?** It only does while the new server's version is still lower.
-  After that, an old version is taken for a new one, and changes can be missed. To tell them apart,
-  the greeting would have to say which run of the server this is.
 - **What if taking turns and playing everything once disagree?** Playing everything wins. If ann adds
   ten songs when bob has only repeats left, all ten play before his next turn. To alternate, shuffle
   would have to repeat his songs while hers hadn't played.
@@ -30,7 +27,8 @@ SPEC.md is a short brief. These are the readings that were chosen, and the owner
   that reported that topic. A script that reconnects can name an earlier version.
 - **Who may do what?** Coworkers trust each other. A name is taken at its word, and anyone may edit
   anyone's entries.
-- **Does the queue outlive the server?** No. Nothing is saved.
+- **Does the queue outlive the server?** No. Nothing is saved, and entry ids start again from `e1`.
+  So a script that reconnects shouldn't use an id until it has read the queue again.
 
 ## Rules that must always hold
 1. Every queued track plays once before shuffle repeats any. That goes for each round, and for a song
@@ -41,7 +39,7 @@ SPEC.md is a short brief. These are the readings that were chosen, and the owner
 4. Editing the queue never restarts or interrupts the current track.
 5. My list of edits happens all at once, or, if it fails, changes nothing.
 6. A change made just before I begin waiting is still reported, even if I've reconnected and passed
-   the version from my last wait for that topic.
+   the version from my last wait for that topic, and even if the server has restarted.
 7. An edit never loses, doubles or reorders the entries that it doesn't name.
 
 ## Other rules
@@ -57,5 +55,5 @@ SPEC.md is a short brief. These are the readings that were chosen, and the owner
 - A caller is told of its own changes too.
 - A wait ends at the first byte of the next request. Whitespace before that is dropped, and doesn't
   count toward a line's limit.
-- Versions start again from 0 when the server restarts. A `since` that's ahead of it is refused.
+- A `since` that's ahead of the server is refused.
 - A last line with no line ending isn't run.

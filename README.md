@@ -14,7 +14,7 @@ There's no sign-in, so listen only where everyone who can connect is trusted. To
 
 That prints the following, with tabs between the fields:
 
-    music-queue	0
+    music-queue	1799226000000000
     ok
     track	t12	289	Mira Okafor	Rain on the Skylight
     track	t13	231	Mira Okafor	Last Train Home
@@ -24,7 +24,7 @@ That prints the following, with tabs between the fields:
     ok
     changed	queue
     changed	player
-    version	1
+    version	1799226000000001
     ok
 
 ## The protocol
@@ -64,7 +64,8 @@ send more. A blank line doesn't end it.
 A script that reconnects can pass the version in a wait's reply as `since`, and then misses nothing
 in the topics that that wait named. The version says nothing about other topics, and `since` only
 applies to those in its own wait. So wait for all your topics at once, or keep a version for each.
-Until there has been a reply, use the first connection's greeting.
+Until there has been a reply, use the first connection's greeting. A restart empties the queue, and
+counts as a change to every topic. Versions start from the time in microseconds, so they keep rising.
 
 **Shuffle** leaves the queue's order alone, and plays it in rounds. Each track plays once in a round,
 and one that's added joins the round under way. Of the tracks left in a round, those that haven't
@@ -131,10 +132,12 @@ Only tested:
   ahead of the server, and then changes nothing.
 - A reply's version is accepted as `since` on a new connection, as long as the server hasn't
   restarted. For each topic that both waits name, the second reports it exactly if it has changed
-  since that reply. This doesn't hold for other topics, or after a restart (see NOTES.md).
+  since that reply. This doesn't hold for other topics (see NOTES.md).
+- A `since` from before the server's first version is accepted, and reports every topic that it names.
 
 Only tested:
 - That a connection keeps its record of what it was told, starting from its greeting's version.
+- That a restart begins above the last run's versions. It needn't if the date has been set back.
 - Waking a waiter, and that a request ends a wait while a blank line doesn't.
 - The 10-minute limit on a half-closed wait, by the script in slow/.
 

@@ -6,14 +6,23 @@ import ./refusal { Refusal }
 pub type Topic = queue | player | shuffle
 
 // The version goes up by one with each change.
-pub type ChangeLog { pub readonly version: Size = 0, last_changes: Map<Topic, Size> = Map() }
+pub type ChangeLog { pub readonly version: Size, last_changes: Map<Topic, Size> }
   claim every _, changed_at in @last_changes { changed_at <= @version }
+  claim every topic: Topic { @last_changes.has(topic) }
   claim every method { @follows(old self) }
 
-pub fn new_log() -> ChangeLog { ChangeLog {} }
+// Starting changes every topic, so it's news to a caller whose version is from an earlier run.
+pub fn new_log(version: Size) -> ChangeLog {
+  claim result.version == version
+  claim every topic: Topic { result.changed_at(topic) == version }
 
-// The version that last changed this topic, or 0 if none has.
-pub fn ChangeLog.changed_at(self, topic: Topic) -> Size { @last_changes.get(topic) else 0 }
+  ChangeLog { version, last_changes: Map.of(Topic.all, topic => (topic, version)) }
+}
+
+// The version that last changed this topic.
+pub fn ChangeLog.changed_at(self, topic: Topic) -> Size {
+  @last_changes.get(topic) else panic("a log starts with every topic")
+}
 
 pub fn ChangeLog.record(edit self, topics: [Topic]) {
   claim @version >= old @version
@@ -126,4 +135,22 @@ pub fn reconnecting_loses_nothing(
   is_told = returned.news(later, second_topics).has(topic)
   has_changed = later.changed_at(topic) != at_reply.changed_at(topic)
   is_told == has_changed and (is_told or not stayed.news(later, second_topics).has(topic))
+}
+
+// This is only here to be proved. A caller passes a version from before the server started, at any
+// later time. That's accepted, and it's told of each topic that it names.
+pub fn restarting_loses_nothing(
+  topic: Topic,
+  topics: [Topic],
+  old_version: Size,
+  first_version: Size,
+  later: ChangeLog,
+) -> Bool {
+  proved require topics.has(topic) and old_version < first_version
+  proved require later.follows(new_log(first_version))
+  claim succeeds and result
+
+  var returned = new_watcher(later.version)
+  returned.resume(later, topics, old_version)
+  returned.news(later, topics).has(topic)
 }

@@ -4,7 +4,7 @@ import ./player { Command, Player }
 import ./queue { Person }
 import ./refusal { Refusal }
 
-pub type Jukebox { pub readonly player: Player, pub readonly log: ChangeLog = changes.new_log() }
+pub type Jukebox { pub readonly player: Player, pub readonly log: ChangeLog }
   // Whatever changes is given a version newer than any that a caller has seen, and whatever doesn't
   // keeps the version that it had.
   claim every method {
@@ -28,7 +28,9 @@ spec fn differs(topic: Topic, before: Player, after: Player) -> Bool {
 // `index` is the place in its list of the command that was refused, from 0.
 pub data Refused { index: Size, reason: Refusal }
 
-pub fn new(seed: u64) -> Jukebox { Jukebox { player: player.new(seed) } }
+pub fn new(seed: u64, first_version: Size) -> Jukebox {
+  Jukebox { player: player.new(seed), log: changes.new_log(first_version) }
+}
 
 // Runs the commands in order, and returns the ids of the entries that they added.
 pub fn Jukebox.run(edit self, commands: [Command], caller: Person?, now: MonotonicTime) -> List<Int>

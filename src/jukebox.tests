@@ -182,7 +182,7 @@ fn run_both(
 }
 
 test "the jukebox agrees with a plain model, and a wait misses no change" (seed: u64) {
-  var rng = random.new(seed), real = new(seed), model = Model {}
+  var rng = random.new(seed), real = new(seed, 0), model = Model {}
   var now = MonotonicTime.distant_past() + 1h
   var watcher = changes.new_watcher(0), untold = Set<Topic>()
   for _ in 0..200 {
@@ -213,7 +213,7 @@ test "the jukebox agrees with a plain model, and a wait misses no change" (seed:
 
 // This doesn't go by the rule's idea of a round.
 test "under shuffle, no track of a fixed queue gets two plays ahead of another" (seed: u64) {
-  var rng = random.new(seed), real = new(seed), plays = Map<Int, Int>()
+  var rng = random.new(seed), real = new(seed, 0), plays = Map<Int, Int>()
   now = MonotonicTime.distant_past()
   for _ in 0..rng.between(1, 20) {
     track = rng.between(1, 15)

@@ -13,7 +13,12 @@ pub shared port Shared = SharedState<Jukebox>
 // Every change wakes this.
 pub const changed: tasks.Notify = tasks.Notify.new()
 
-pub fn new() -> SharedState<Jukebox> { shared_state.new(jukebox.new(Random.bytes(8).load_le64(0))) }
+// Versions start from the time in microseconds. A change takes longer than one, so that's above
+// every version of an earlier run.
+pub fn new() -> SharedState<Jukebox> {
+  first_version = Size.of(Clock.now().micros()) else panic("the date is out of range")
+  shared_state.new(jukebox.new(Random.bytes(8).load_le64(0), first_version))
+}
 
 pub fn run(commands: [Command], caller: Person?) -> List<Int> {
   // The jukebox is given the whole list as it was sent, once the player has caught up.
