@@ -79,7 +79,8 @@ of a broken script isn't run. So do `idle`, `busy` and `stopping`.
 
 **Limits.** The queue holds 1000 entries, a list 2000 commands, a line 1024 bytes and a name 64. A
 connection may be silent for 10 minutes, unless it's waiting. A wait has no limit, unless the caller
-has closed its sending side, and then it ends after 10 minutes with no `changed` row.
+has closed its sending side, and so may be gone. Then it ends with no `changed` row after 10 minutes,
+or once enough newer waits of that kind have begun to fill half the server's connections.
 
 ## What's proved, and what's only tested
 The proofs run from a request that has been parsed to the answer that's about to be written as text.
@@ -139,7 +140,7 @@ Only tested:
 - That a connection keeps its record of what it was told, starting from its greeting's version.
 - That a restart begins above the last run's versions. It needn't if the date has been set back.
 - Waking a waiter, and that a request ends a wait while a blank line doesn't.
-- The 10-minute limit on a half-closed wait, by the script in slow/.
+- The limits on a half-closed wait. The script in slow/ tests the 10 minutes.
 
 Callers who act at once, the limits on lines, lists, names and silence, and shutting down are only
 tested. No rule rests on a check at run time.

@@ -9,6 +9,7 @@ import tasks
 import server/listener
 import ./state { Shared }
 import ./talk
+import ./waiting { HalfClosed }
 
 // These are the only ways to change the jukebox, so no request gets round their claims.
 claim never uses shared_state.change except [state.run, state.catch_up]
@@ -20,7 +21,8 @@ data Options is cli.Cli {
 // The exit code is 2 for a bad option, and 1 for any other failure.
 fn main() {
   Options { listen: address } = cli.read<Options>("music-queue")
-  with Shared = state.new() {
+  half_closed_limit = talk.options.effective_max_connections().ceil_div(2)
+  with Shared = state.new(), HalfClosed = waiting.new_tickets(half_closed_limit) {
     has_listened = listener.serve(
       address.host,
       address.port,

@@ -8,6 +8,21 @@ import ./state
 // Only a write can tell, so after this long it's sent a reply with no news.
 const half_closed_timeout = 10m
 
+// Such a wait also ends once `limit` newer ones have begun, so that callers who have gone can't
+// fill the server.
+pub shared port HalfClosed = Tickets { take_next, has_expired }
+
+pub type Tickets { limit: Int, issued: Int = 0 }
+
+pub fn new_tickets(limit: Int) -> Tickets { Tickets { limit } }
+
+fn Tickets.take_next(edit self) -> Int {
+  @issued += 1
+  @issued
+}
+
+fn Tickets.has_expired(self, ticket: Int) -> Bool { @issued - ticket >= @limit }
+
 // Sleeps until one of the topics has news or the caller begins a request, and returns the reply.
 pub fn wait(
   edit connection: Connection,
@@ -58,10 +73,12 @@ fn skip_whitespace(edit connection: Connection) {
   _ = connection.read_exact(size)
 }
 
-// This kind of wait doesn't notice a shutdown, so it looks for one every second.
+// This kind of wait doesn't notice a shutdown, or its ticket expiring, so it looks every second.
 fn wait_half_closed(edit connection: Connection, watcher: Watcher, topics: [Topic]) {
   deadline = Clock.monotonic() + half_closed_timeout
+  ticket = HalfClosed.take_next()
   while not has_news(watcher, topics) and Clock.monotonic() < deadline {
+    if HalfClosed.has_expired(ticket) { return }
     if listener.is_draining() { fail EndReason.draining }
     _ = connection.wait_for(state.changed, 1s, () => has_news(watcher, topics))
   }
