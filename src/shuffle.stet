@@ -46,7 +46,7 @@ pub fn History.record(edit self, queued: [Entry], entry: Entry) {
 }
 
 // The entries that are still to play in this round, or all of them if the next track opens one.
-pub fn History.unplayed(self, queued: [Entry]) -> List<Entry> {
+pub fn History.left_in_round(self, queued: [Entry]) -> List<Entry> {
   if @is_round_over(queued) { return copy queued }
   queued.filter(entry => not @heard.has(entry.track))
 }
@@ -70,10 +70,10 @@ fn History.due(self, queued: [Entry]) -> List<Entry> {
     if @is_due(queued, entry) { result.has(entry) }
   }
 
-  unplayed = @unplayed(queued)
+  left = @left_in_round(queued)
   repeats = @repeats(queued)
-  new_entries = unplayed.filter(entry => not repeats.has(entry.track))
-  if new_entries.is_empty() { unplayed } else { new_entries }
+  new_entries = left.filter(entry => not repeats.has(entry.track))
+  if new_entries.is_empty() { left } else { new_entries }
 }
 
 // The entries that shuffle may play next. Each rule only narrows what the one before it left.

@@ -38,8 +38,8 @@ pub fn best_choice(history: History, queued: [Entry], choices: [Entry]) -> Entry
 
   var owners = Map<Person, Int>()
   repeats = history.repeats(queued)
-  unplayed = history.unplayed(queued)
-  songs = songs_of(unplayed, repeats, edit owners)
+  left = history.left_in_round(queued)
+  songs = songs_of(left, repeats, edit owners)
   next_repeats = repeats.union(Set.of(songs.map(song => song.track)))
   next_round = songs_of(queued, next_repeats, edit owners)
   last_turns: List<Int> = owners.map((person, _) => history.last_turn(person))

@@ -7,7 +7,7 @@ fn clashes_in_round(queued: [Entry], seed: u64) -> Int {
 }
 
 fn tracks_left(history: History, queued: [Entry]) -> Int {
-  Set.of(history.unplayed(queued).map(entry => entry.track)).size
+  Set.of(history.left_in_round(queued).map(entry => entry.track)).size
 }
 
 fn clashes_in(play_count: Int, earlier: History, queued: [Entry], seed: u64) -> Int {
