@@ -4,20 +4,20 @@
 SPEC.md is a short brief. These are the readings that were chosen, and the owner may want others.
 
 - **Should a reply's version cover topics that its wait didn't name?** It doesn't. If the queue
-  changes, `wait player` replies with version 2, and the script reconnects with `wait since 2`, it
+  changes, `wait player` replies with version V, and the script reconnects with `wait since V`, it
   isn't told of the queue. Holding the version back for topics that nobody asked about would give a
   script that only follows the player the same news twice. To cover both, a reply would need a
   version for each topic, which changes the protocol.
-- **What if taking turns and playing everything once disagree?** Playing everything wins. If ann adds
-  ten songs when bob has only repeats left, all ten play before his next turn. To alternate, shuffle
-  would have to repeat his songs while hers hadn't played.
-- **Is a song that's removed and added again new?** Partly. It never plays twice in a round, so if it
-  has played in this one, the round's other tracks go first, even the repeats. Otherwise it goes
+- **What if taking turns and playing everything once disagree?** Playing everything wins. If ann
+  adds ten songs when bob has only repeats left, all ten play before his next turn. To alternate,
+  shuffle would have to repeat his songs while hers hadn't played.
+- **Is a song that's removed and added again new?** Partly. It never plays twice in a round, so if
+  it has played in this one, the round's other tracks go first, even the repeats. Otherwise it goes
   before the repeats, like any new song, so its owner can bring it forward that way.
 - **Is a song that's queued twice one track or two?** One. Shuffle plays it once a round, so nobody
   can get more plays for a song by adding it again. With shuffle off, each copy plays.
 - **What if taking turns and separating artists disagree?** Turns win. An artist plays twice running
-  if the person whose turn it is has nothing else left in the round.
+  if the person whose turn it is has nothing else that may play.
 - **How far should shuffle look ahead to separate artists?** To the first track of the next round.
   So how one round ends can still force an artist to play twice running later in the next. Planning
   further would keep other callers waiting for longer, and any edit spoils the plan.
@@ -25,14 +25,15 @@ SPEC.md is a short brief. These are the readings that were chosen, and the owner
   what cuts a track short.
 - **How far back is "just before" a wait?** Back to the connection's greeting, or to the last wait
   that reported that topic. A script that reconnects can name an earlier version.
+- **Should a search ignore accents?** It doesn't, so `search cafe` misses Café Électrique.
 - **Who may do what?** Coworkers trust each other. A name is taken at its word, and anyone may edit
   anyone's entries.
 - **Does the queue outlive the server?** No. Nothing is saved, and entry ids start again from `e1`.
   So a script that reconnects shouldn't use an id until it has read the queue again.
 
 ## Rules that must always hold
-1. Every queued track plays once before shuffle repeats any. That goes for each round, and for a song
-   that's added late, unless it has already played in the round under way.
+1. Every queued track plays once before shuffle repeats any. That goes for each round, and for a
+   song that's added late, unless it has already played in the round under way.
 2. Shuffle never gives someone another turn while I've waited longer and have a track that rule 1
    lets it play.
 3. Shuffle doesn't play the same artist twice running if the turn allows another.
@@ -55,5 +56,7 @@ SPEC.md is a short brief. These are the readings that were chosen, and the owner
 - A caller is told of its own changes too.
 - A wait ends at the first byte of the next request. Whitespace before that is dropped, and doesn't
   count toward a line's limit.
-- A `since` that's ahead of the server is refused.
+- A burst of callers who hang up on their waits can fill the server, but only for about a second.
+- Other callers wait while a list runs. The slowest, 2000 skips through a full shuffled queue, takes
+  about a second.
 - A last line with no line ending isn't run.

@@ -37,7 +37,7 @@ id when it's moved. Positions count from 1.
 | Command | What it does | Rows in the reply |
 |-|-|-|
 | `name NAME` | Says who you are, which `add` needs. Case is ignored | |
-| `search [WORD...]` | Finds tracks with every word in their artist or title | `track TRACK SECONDS ARTIST TITLE` |
+| `search [WORD...]` | Finds tracks with every word in their artist or title. Case is ignored, but accents count | `track TRACK SECONDS ARTIST TITLE` |
 | `queue` | Lists the queue | `entry POSITION ENTRY OWNER TRACK SECONDS ARTIST TITLE` |
 | `status` | Shows the player | `state playing\|paused\|stopped`, `current ENTRY OWNER TRACK SECONDS ARTIST TITLE` and `elapsed SECONDS` unless it's stopped, `shuffle on\|off`, `version VERSION` |
 | `add TRACK [POSITION]` | Enqueues a track, by default at the end | `added ENTRY` |
@@ -65,7 +65,7 @@ A script that reconnects can pass the version in a wait's reply as `since`, and 
 in the topics that that wait named. The version says nothing about other topics, and `since` only
 applies to those in its own wait. So wait for all your topics at once, or keep a version for each.
 Until there has been a reply, use the first connection's greeting. A restart empties the queue, and
-counts as a change to every topic. Versions start from the time in microseconds, so they keep rising.
+counts as a change to every topic. Each run's versions start from the time in microseconds.
 
 **Shuffle** leaves the queue's order alone, and plays it in rounds. Each track plays once in a round,
 and one that's added joins the round under way. Of the tracks left in a round, those that haven't
@@ -79,8 +79,8 @@ of a broken script isn't run. So do `idle`, `busy` and `stopping`.
 
 **Limits.** The queue holds 1000 entries, a list 2000 commands, a line 1024 bytes and a name 64. A
 connection may be silent for 10 minutes, unless it's waiting. A wait has no limit, unless the caller
-has closed its sending side, and so may be gone. Then it ends with no `changed` row after 10 minutes,
-or once enough newer waits of that kind have begun to fill half the server's connections.
+has closed its sending side, and so may be gone. Then it ends with no `changed` row after 10
+minutes, or sooner if enough newer waits of that kind begin to fill half the server's connections.
 
 ## What's proved, and what's only tested
 The proofs run from a request that has been parsed to the answer that's about to be written as text.
@@ -94,7 +94,7 @@ They cover the calls that return: that nothing panics or runs forever is only te
 - A list is handed over whole, and only after its `end`. Only the function that runs commands and
   the one that runs the clock can change the shared player.
 - `add`, `move`, `remove` and `clear` make just the edit that was asked for, and leave the other
-  entries as they were. No id is used twice.
+  entries as they were. No id is used twice until the server restarts.
 - No edit, or list of edits, changes the current track or its clock. Only a skip cuts a track short.
 
 Only tested: reading requests and passing each to the right function, keeping a list's commands in
@@ -108,9 +108,9 @@ the order that they arrived, whose name a connection goes by, and writing replie
   round. A round only ends once every queued track has played.
 - It doesn't pick a repeat while a track that's left in the round hasn't played since it was queued.
 - That pick's owner has waited at least as long as anyone else with a track that may play, going by
-  the last 1000 turns. It only repeats the artist if all that owner's such tracks would.
-- So a newly loaded queue that nobody edits plays through before any of it repeats, whatever played
-  before it.
+  the last 1000 turns. It only repeats the artist if that owner has no other that may play.
+- So shuffle plays all of a newly loaded queue before it repeats any, as long as nobody edits it.
+  What played before makes no difference to that.
 - And while shuffle plays a queue that nobody edits, no track gets two plays ahead of another,
   counting from the start of a round. Nor does anyone get two turns, within 1000 tracks, while
   someone who still has a track that may play gets none.
@@ -119,7 +119,7 @@ the order that they arrived, whose name a connection goes by, and writing replie
 Only tested:
 - With shuffle off, where play starts, and where it goes on once the current entry has been removed.
 - That shuffle's order is random, and that a round doesn't open with the track that closed the last
-  if its owner has another.
+  if the turn allows another.
 - Looking ahead. It sees no further than the next round's first track, and its search is bounded, so
   it may miss an order that separates every artist. As far as it sees, the tests find no better
   order for up to seven entries, or for one person.
@@ -134,7 +134,7 @@ Only tested:
 - A reply's version is accepted as `since` on a new connection, as long as the server hasn't
   restarted. For each topic that both waits name, the second reports it exactly if it has changed
   since that reply. This doesn't hold for other topics (see NOTES.md).
-- A `since` from before the server's first version is accepted, and reports every topic that it names.
+- A `since` from before the server's first version is accepted, and reports all its wait's topics.
 
 Only tested:
 - That a connection keeps its record of what it was told, starting from its greeting's version.
