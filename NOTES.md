@@ -25,7 +25,6 @@ SPEC.md is a short brief. These are the readings that were chosen, and the owner
   what cuts a track short.
 - **How far back is "just before" a wait?** Back to the connection's greeting, or to the last wait
   that reported that topic. A script that reconnects can name an earlier version.
-- **Should a search ignore accents?** It doesn't, so `search cafe` misses Café Électrique.
 - **Who may do what?** Coworkers trust each other. A name is taken at its word, and anyone may edit
   anyone's entries.
 - **Does the queue outlive the server?** No. Nothing is saved, and entry ids start again from `e1`.
@@ -42,8 +41,14 @@ SPEC.md is a short brief. These are the readings that were chosen, and the owner
 6. A change made just before I begin waiting is still reported, even if I've reconnected and passed
    the version from my last wait for that topic, and even if the server has restarted.
 7. An edit never loses, doubles or reorders the entries that it doesn't name.
+8. A search finds exactly the tracks that have each of my words in their artist or title, whatever
+   case and accents either of us used.
 
 ## Other rules
+- To a search, an accent is any combining mark, whether it arrives joined to its letter, as in é, or
+  after it. A letter that Unicode can't split is a letter of its own, so `tømas` doesn't find Tomas.
+- A word that's nothing but accents is left out of a search.
+- A search's rows keep the catalog's spelling and order.
 - A track counts as played as soon as it starts, even if it's skipped, and even with shuffle off.
 - Removing my songs and adding them again doesn't make shuffle forget my last turn.
 - Someone who hasn't had a turn in the last 1000 tracks counts as new, and goes before the rest.

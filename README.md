@@ -36,8 +36,8 @@ id when it's moved. Positions count from 1.
 
 | Command | What it does | Rows in the reply |
 |-|-|-|
-| `name NAME` | Says who you are, which `add` needs. Case is ignored | |
-| `search [WORD...]` | Finds tracks with every word in their artist or title. Case is ignored, but accents count | `track TRACK SECONDS ARTIST TITLE` |
+| `name NAME` | Says who you are, which `add` needs. Case is ignored, but accents count | |
+| `search [WORD...]` | Finds tracks with every word in their artist or title. Case and accents are ignored | `track TRACK SECONDS ARTIST TITLE` |
 | `queue` | Lists the queue | `entry POSITION ENTRY OWNER TRACK SECONDS ARTIST TITLE` |
 | `status` | Shows the player | `state playing\|paused\|stopped`, `current ENTRY OWNER TRACK SECONDS ARTIST TITLE` and `elapsed SECONDS` unless it's stopped, `shuffle on\|off`, `version VERSION` |
 | `add TRACK [POSITION]` | Enqueues a track, by default at the end | `added ENTRY` |

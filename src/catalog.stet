@@ -91,14 +91,31 @@ pub fn track(id: TrackId) -> read Track { tracks[id - 1] }
 
 pub fn artist_of(id: TrackId) -> Artist { track(id).artist }
 
-// Returns the tracks that have each of the words somewhere in their artist or title, in any case.
+// Returns the tracks that have each of the words somewhere in their artist or title, whatever the
+// case and accents. A word that's only accents has an empty key, which every label contains.
 pub fn search(words: [Text]) -> List<TrackId> {
-  keys = words.map(word => unicode.name_key(word))
+  keys = words.map(word => search_key(word))
   var found = List<TrackId>()
   for id in 1..=track_count {
-    label = unicode.name_key("{track(id).artist.title} {track(id).title}")
-    if keys.all(key => label.contains(key)) { found.push(id) }
+    if keys.all(key => labels[id - 1].contains(key)) { found.push(id) }
   }
 
   found
+}
+
+const labels: List<Text> = tracks.map(each => search_key("{each.artist.title} {each.title}"))
+
+// Drops accents and case. text_search.fold won't do, since it also takes ø for o. The accents go
+// first, because folding case turns one of them, U+0345, into a letter.
+fn search_key(text: Str) -> Text {
+  var plain = ""
+  for char in unicode.nfd(text).chars {
+    if not is_accent(char) { plain.push_char(char) }
+  }
+
+  unicode.name_key(plain)
+}
+
+fn is_accent(char: Char) -> Bool {
+  unicode.category(char) is :nonspacing_mark | :spacing_mark | :enclosing_mark
 }
