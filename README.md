@@ -142,6 +142,12 @@ Only tested:
 - Waking a waiter, and that a request ends a wait while a blank line doesn't.
 - The limits on a half-closed wait. The script in slow/ tests the 10 minutes.
 
+**Searching.** Proved: a search lists exactly the tracks whose search text contains each of the
+words as they've been simplified, once each and in the catalog's order.
+
+Only tested: that simplifying drops case and accents but keeps a letter such as ø, and that a
+track's search text is its artist and title, simplified in the same way.
+
 Callers who act at once, the limits on lines, lists, names and silence, and shutting down are only
 tested. No rule rests on a check at run time.
 

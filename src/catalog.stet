@@ -94,14 +94,27 @@ pub fn artist_of(id: TrackId) -> Artist { track(id).artist }
 // Returns the tracks that have each of the words somewhere in their artist or title, whatever the
 // case and accents. A word that's only accents has an empty key, which every label contains.
 pub fn search(words: [Text]) -> List<TrackId> {
+  claim every id: TrackId {
+    result.has(id) == words.all(word => has_key(id, search_key(word)))
+  }
+
+  // They come in the catalog's order, so none comes twice.
+  claim every i in 1..result.size { result[i - 1] < result[i] }
+
   keys = words.map(word => search_key(word))
   var found = List<TrackId>()
   for id in 1..=track_count {
-    if keys.all(key => labels[id - 1].contains(key)) { found.push(id) }
+    invariant every each: TrackId {
+      found.has(each) == (each < id and keys.all(key => has_key(each, key)))
+    }
+
+    if keys.all(key => has_key(id, key)) { found.push(id) }
   }
 
   found
 }
+
+fn has_key(id: TrackId, key: Str) -> Bool { labels[id - 1].contains(key) }
 
 const labels: List<Text> = tracks.map(each => search_key("{each.artist.title} {each.title}"))
 
