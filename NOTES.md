@@ -43,6 +43,7 @@ SPEC.md is a short brief. These are the readings that were chosen, and the owner
 7. An edit never loses, doubles or reorders the entries that it doesn't name.
 8. A search finds exactly the tracks that have each of my words in their artist or title, whatever
    case and accents either of us used.
+9. Names that differ by an accent belong to different people.
 
 ## Other rules
 - To a search, an accent is any combining mark, whether it arrives joined to its letter, as in é, or

@@ -98,7 +98,8 @@ They cover the calls that return: that nothing panics or runs forever is only te
 - No edit, or list of edits, changes the current track or its clock. Only a skip cuts a track short.
 
 Only tested: reading requests and passing each to the right function, keeping a list's commands in
-the order that they arrived, whose name a connection goes by, and writing replies.
+the order that they arrived, whose name a connection goes by, that names which differ by an accent
+are different people, and writing replies.
 
 **Playing and shuffle.** Proved:
 - A `skip`, a `play` from stopped and a track's end each move the player on just once. Nothing else

@@ -35,6 +35,17 @@ test "a name can't be blank or long, or hold anything that could break a row" {
   expect parse("name {name}") fails BadRequest { .. }
 }
 
+test "an accent makes a different name, whether it's joined to its letter or apart" {
+  letter = each("a", "c", "e", "i", "I", "n", "U")
+  accents = ["", "\u{300}", "\u{301}", "\u{303}", "\u{307}", "\u{308}", "\u{327}"]
+  for mine in accents {
+    for theirs in accents {
+      is_same = parse(unicode.nfc("name Zo{letter}{mine}")) == parse("name Zo{letter}{theirs}")
+      expect is_same == (mine == theirs)
+    }
+  }
+}
+
 test "any line is read or rejected without a panic" (verb: Verb, rest: List<u8>) {
   _ = parse(concat(["{verb.name} ", rest])) catch BadRequest(bad) {
     expect not bad.message.has('\n')
