@@ -1,34 +1,7 @@
 # Notes
 
 ## Open questions
-SPEC.md is a short brief. These are the readings that were chosen, and the owner may want others.
-
-- **Should a reply's version cover topics that its wait didn't name?** It doesn't. If the queue
-  changes, `wait player` replies with version V, and the script reconnects with `wait since V`, it
-  isn't told of the queue. Holding the version back for topics that nobody asked about would give a
-  script that only follows the player the same news twice. To cover both, a reply would need a
-  version for each topic, which changes the protocol.
-- **What if taking turns and playing everything once disagree?** Playing everything wins. If ann
-  adds ten songs when bob has only repeats left, all ten play before his next turn. To alternate,
-  shuffle would have to repeat his songs while hers hadn't played.
-- **Is a song that's removed and added again new?** Partly. It never plays twice in a round, so if
-  it has played in this one, the round's other tracks go first, even the repeats. Otherwise it goes
-  before the repeats, like any new song, so its owner can bring it forward that way.
-- **Is a song that's queued twice one track or two?** One. Shuffle plays it once a round, so nobody
-  can get more plays for a song by adding it again. With shuffle off, each copy plays.
-- **What if taking turns and separating artists disagree?** Turns win. An artist plays twice running
-  if the person whose turn it is has nothing else that may play.
-- **How far should shuffle look ahead to separate artists?** To the first track of the next round.
-  So how one round ends can still force an artist to play twice running later in the next. Planning
-  further would keep other callers waiting for longer, and any edit spoils the plan.
-- **What does removing the current track do?** It leaves the queue and plays to its end. `skip` is
-  what cuts a track short.
-- **How far back is "just before" a wait?** Back to the connection's greeting, or to the last wait
-  that reported that topic. A script that reconnects can name an earlier version.
-- **Who may do what?** Coworkers trust each other. A name is taken at its word, and anyone may edit
-  anyone's entries.
-- **Does the queue outlive the server?** No. Nothing is saved, and entry ids start again from `e1`.
-  So a script that reconnects shouldn't use an id until it has read the queue again.
+None.
 
 ## Rules that must always hold
 1. Every queued track plays once before shuffle repeats any. That goes for each round, and for a
@@ -50,6 +23,17 @@ SPEC.md is a short brief. These are the readings that were chosen, and the owner
   after it. A letter that Unicode can't split is a letter of its own, so `tømas` doesn't find Tomas.
 - A word that's nothing but accents is left out of a search.
 - A search's rows keep the catalog's spelling and order.
+- Coworkers trust each other. A name is taken at its word, and anyone may edit anyone's entries.
+- Playing everything once comes before taking turns. If ann adds ten songs when bob has only repeats
+  left, all ten play before his next turn.
+- Taking turns comes before separating artists. An artist plays twice running if the person whose
+  turn it is has nothing else that may play.
+- A song that's removed and added again never plays twice in a round. If it has played in this one,
+  the round's other tracks go first, even the repeats. Otherwise it goes before the repeats, like
+  any new song, so its owner can bring it forward that way.
+- A song that's queued twice is one track to shuffle, which plays it once a round. With shuffle off,
+  each copy plays.
+- If the current track is removed, it leaves the queue and plays to its end.
 - A track counts as played as soon as it starts, even if it's skipped, and even with shuffle off.
 - Removing my songs and adding them again doesn't make shuffle forget my last turn.
 - Someone who hasn't had a turn in the last 1000 tracks counts as new, and goes before the rest.
@@ -59,6 +43,8 @@ SPEC.md is a short brief. These are the readings that were chosen, and the owner
   been removed, play goes on from where it was.
 - `play` while playing, and `pause` while paused or stopped, succeed and change nothing.
 - A command or a list that leaves things as they were isn't a change, and wakes nobody.
+- "Just before" a wait goes back to the connection's greeting, or to the last wait that reported
+  that topic, unless the wait names a version with `since`.
 - A caller is told of its own changes too.
 - A wait ends at the first byte of the next request. Whitespace before that is dropped, and doesn't
   count toward a line's limit.

@@ -34,6 +34,11 @@ are ignored. Its reply is any number of rows, and then `ok` or `error CODE: mess
 A track in the catalog is written like `t12`, and an entry in the queue like `e3`. An entry keeps its
 id when it's moved. Positions count from 1.
 
+Entry ids are short so that people can type them, and they start again from `e1` when a restart
+empties the queue. So an old id can name someone else's song: if ann adds `e1`, the server restarts,
+and bob adds a song, then ann's `remove e1` removes bob's. **A script that reconnects must read the
+queue again before it uses an entry id.**
+
 | Command | What it does | Rows in the reply |
 |-|-|-|
 | `name NAME` | Says who you are, which `add` needs. Case is ignored, but accents count | |
@@ -134,7 +139,7 @@ Only tested:
   ahead of the server, and then changes nothing.
 - A reply's version is accepted as `since` on a new connection, as long as the server hasn't
   restarted. For each topic that both waits name, the second reports it exactly if it has changed
-  since that reply. This doesn't hold for other topics (see NOTES.md).
+  since that reply. This doesn't hold for other topics.
 - A `since` from before the server's first version is accepted, and reports all its wait's topics.
 
 Only tested:
@@ -156,4 +161,4 @@ tested. No rule rests on a check at run time.
 In src/, `main`, `talk`, `waiting` and `state` deal with sockets and the real clock, and `request` and
 `reply` with the protocol's text. The rules use no input or output: `jukebox` runs lists, `player` is
 the playback clock, `queue` has the edits, `shuffle` and `spacing` choose tracks, and `changes` keeps
-the versions. `fairness` has only proofs. NOTES.md has the rules and the open questions.
+the versions. `fairness` has only proofs. NOTES.md has the rules.

@@ -522,3 +522,15 @@ test "a version from before a restart doesn't hide what has changed since" {
     expect send("w", "wait queue since {version}\n").starts_with("changed\tqueue\n")
   })
 }
+
+test "a restart empties the queue, and entry ids start again from e1" {
+  with_server(() => {
+    expect send("a", "name ann\nadd t1\n") == "ok\nadded\te1\nok\n"
+    close("a")
+    kill()
+    start([])
+
+    expect send("b", "queue\nname bob\nadd t2\n") == "ok\nok\nadded\te1\nok\n"
+    expect send("a", "queue\n") == "entry\t1\te1\tbob\tt2\t214\tPaper Jam\tToner Low\nok\n"
+  })
+}
