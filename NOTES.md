@@ -17,6 +17,10 @@ None.
 8. A search finds exactly the tracks that have each of my words in their artist or title, whatever
    case and accents either of us used.
 9. Names that differ by an accent belong to different people.
+10. With `--data`, a change that anyone has been told of survives any restart or crash, and a list
+    never survives in part.
+11. With `--data`, a restart never lets shuffle repeat a song early or take away my turn.
+12. On one folder, an entry id never comes to name another entry.
 
 ## Other rules
 - To a search, an accent is any combining mark, whether it arrives joined to its letter, as in é, or
@@ -52,3 +56,8 @@ None.
 - Other callers wait while a list runs. The slowest, 2000 skips through a full shuffled queue, takes
   about a second.
 - A last line with no line ending isn't run.
+- With `--data`, a refusal or a greeting counts as being told, so neither shows an unsaved change.
+- Commands, `queue` and `status` wait while a save is under way.
+- Every start saves its first version, so the server won't start on a full or read-only disk.
+- A folder that has other files, but no saved state, starts empty. Those files are left alone.
+- With `--data`, the clock stops when the server is told to stop, however long it then takes to exit.
