@@ -1,6 +1,7 @@
 // The one way in to the player. Commands come in lists, which happen whole or not at all.
+import bytes { Bytes }
 import ./changes { ChangeLog, Topic }
-import ./player { Command, Player }
+import ./player { Command, Player, SavedPlayer }
 import ./queue { Person }
 import ./refusal { Refusal }
 
@@ -30,6 +31,26 @@ pub data Refused { index: Size, reason: Refusal }
 
 pub fn new(seed: u64, first_version: Size) -> Jukebox {
   Jukebox { player: player.new(seed), log: changes.new_log(first_version) }
+}
+
+// All that's kept through a restart. A start changes every topic, so one version is enough.
+pub data Snapshot { player: SavedPlayer, version: Size }
+
+pub Snapshot is Bytes { is_saved = true }
+
+pub fn Jukebox.snapshot(self, now: MonotonicTime) -> Snapshot {
+  Snapshot { player: @player.to_saved(now), version: @log.version }
+}
+
+// Returns none if no jukebox could have made this snapshot.
+pub fn restore(snapshot: Snapshot, seed: u64, now: MonotonicTime) -> Jukebox? {
+  restored = try player.restore(snapshot.player, seed, now)
+  Jukebox { player: restored, log: changes.new_log(snapshot.version) }
+}
+
+// What the next run starts from. Its version is above all of this run's, whatever the date.
+pub fn Snapshot.for_next_run(self, min_version: Size) -> Snapshot {
+  Snapshot { ..self, version: max(@version + 1, min_version) }
 }
 
 // Runs the commands in order, and returns the ids of the entries that they added.

@@ -1,4 +1,5 @@
-// Compares the jukebox with a plain model, over long random runs of commands, time and waits.
+// Compares the jukebox with a plain model, over long random runs of commands, time, waits and
+// restarts.
 import random
 import ./catalog
 import ./queue { Edit, Entry }
@@ -181,6 +182,16 @@ fn run_both(
   model = draft
 }
 
+// The time mustn't go past the end of a track that's playing.
+fn pass_time(edit real: Jukebox, edit model: Model, edit now: MonotonicTime, seconds: Int) {
+  now += 1s * seconds
+  real.catch_up(now)
+  if model.current is not none and not model.is_paused {
+    model.seconds_left -= seconds
+    if model.seconds_left == 0 { model.start_next(real.player.playback.current()) }
+  }
+}
+
 test "the jukebox agrees with a plain model, and a wait misses no change" (seed: u64) {
   var rng = random.new(seed), real = new(seed, 0), model = Model {}
   var now = MonotonicTime.distant_past() + 1h
@@ -192,12 +203,7 @@ test "the jukebox agrees with a plain model, and a wait misses no change" (seed:
       run_both(edit real, edit model, commands, ["ann", "bob", "cat"][rng.below(3)], now)
     } else {
       seconds = if rng.chance(0.5) { 1 } else { max(model.seconds_left, 1) }
-      now += 1s * seconds
-      real.catch_up(now)
-      if model.current is not none and not model.is_paused {
-        model.seconds_left -= seconds
-        if model.seconds_left == 0 { model.start_next(real.player.playback.current()) }
-      }
+      pass_time(edit real, edit model, edit now, seconds)
     }
 
     model.expect_same(real.player, now)
@@ -209,6 +215,49 @@ test "the jukebox agrees with a plain model, and a wait misses no change" (seed:
     expect watcher.take_news(real.log, topics).topics == topics.filter(topic => untold.has(topic))
     untold.retain(topic => not topics.has(topic))
   }
+}
+
+fn restarted(before: Jukebox, stopped_at: MonotonicTime, seed: u64, now: MonotonicTime) -> Jukebox {
+  saved = bytes.encode(before.snapshot(stopped_at))
+  snapshot = bytes.try_decode<Snapshot>(saved) else panic("a snapshot didn't read back")
+  restore(snapshot.for_next_run(0), seed, now) else panic("a snapshot was refused")
+}
+
+// The model isn't told of the restarts.
+test "the jukebox agrees with a plain model, however often it's restarted" (seed: u64) {
+  var rng = random.new(seed), real = new(seed, 0), model = Model {}
+  var now = MonotonicTime.distant_past() + 1h
+  for _ in 0..200 {
+    match rng.below(4) {
+      0 => {
+        (stopped_at, version) = (now, real.log.version)
+        now = MonotonicTime.distant_past() + 1h * rng.between(1, 99)  // A reboot resets the clock.
+        real = restarted(real, stopped_at, rng.next(), now)
+        expect changes.new_watcher(version).news(real.log, Topic.all) == Topic.all
+      }
+      1 => pass_time(edit real, edit model, edit now, rng.between(1, max(model.seconds_left, 1)))
+      else => {
+        command = random_command(edit rng, model)
+        run_both(edit real, edit model, [command], ["ann", "bob", "cat"][rng.below(3)], now)
+      }
+    }
+
+    model.expect_same(real.player, now)
+  }
+}
+
+test "a snapshot isn't restored if its queue never had the entry that played" {
+  now = MonotonicTime.distant_past()
+  var real = new(1, 0)
+  empty = real.snapshot(now).player
+  _ = real.run([:change_queue(:add(1, none)), :play], "ann", now)
+  played = real.snapshot(now).player
+
+  mixed = each(
+    SavedPlayer { ..empty, playback: played.playback },
+    SavedPlayer { ..empty, history: played.history },
+  )
+  expect restore(Snapshot { player: mixed, version: 1 }, 1, now) is none
 }
 
 // This doesn't go by the rule's idea of a round.

@@ -35,6 +35,44 @@ pub type Player {
 
 pub fn new(seed: u64) -> Player { Player { rng: random.new(seed) } }
 
+// What's kept of a player through a restart. It has no clock readings, so no time passes for it.
+pub data SavedPlayer { queue: Queue, playback: SavedPlayback, is_shuffled: Bool, history: History }
+
+pub type SavedPlayback =
+  | stopped
+  | playing(entry: Entry, elapsed: Duration)
+  | paused(entry: Entry, elapsed: Duration)
+
+pub fn Player.to_saved(self, now: MonotonicTime) -> SavedPlayer {
+  playback: SavedPlayback = match @playback {
+    :stopped => :stopped
+    :playing(entry, since) => :playing(entry, now - since)
+    :paused(entry, elapsed) => :paused(entry, elapsed)
+  }
+
+  SavedPlayer { queue: @queue, playback, is_shuffled: @is_shuffled, history: @history }
+}
+
+// Returns none if the parts contradict each other, so that no player could have saved them.
+pub fn restore(saved: SavedPlayer, seed: u64, now: MonotonicTime) -> Player? {
+  playback: Playback = match saved.playback {
+    :stopped => :stopped
+    :playing(entry, elapsed) => :playing(entry, now - elapsed)
+    :paused(entry, elapsed) => :paused(entry, elapsed)
+  }
+
+  if playback.current() is some(entry) and saved.queue.started_id != entry.id { return none }
+  if not saved.history.is_before_id(saved.queue.next_id) { return none }
+
+  Player {
+    queue: saved.queue,
+    playback,
+    is_shuffled: saved.is_shuffled,
+    history: saved.history,
+    rng: random.new(seed),
+  }
+}
+
 pub fn Playback.current(self) -> Entry? {
   match self {
     :stopped => none

@@ -1,4 +1,5 @@
 // The queue, and the edits that callers can make to it. It knows nothing of the playback clock.
+import bytes { Bytes }
 import ./catalog { TrackId }
 import ./refusal { Refusal }
 
@@ -26,6 +27,8 @@ pub type Queue {
   claim @resume_at <= @entries.size
   claim @entries.size <= max_entries
   claim every entry in @entries { entry.id < @next_id }
+
+  // allow(slow-guard): a queue is only read at startup, and its size has been tested by here.
   claim every i in 0..@entries.size {
     every j in 0..i { @entries[i].id != @entries[j].id }
   }
@@ -38,6 +41,8 @@ pub type Queue {
 
   // No id is used again, since `add` takes `next_id`.
   claim every method { @next_id >= old @next_id }
+
+pub Queue is Bytes
 
 pub fn new() -> Queue { Queue {} }
 

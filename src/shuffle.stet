@@ -2,6 +2,7 @@
 // edit never spoils a plan.
 part fairness
 
+import bytes { Bytes }
 import ./catalog { Artist, TrackId }
 import ./queue { Entry, Person }
 
@@ -19,6 +20,8 @@ pub type History {
 }
   claim every _, turn in @last_turns { turn <= @turn_count }
 
+pub History is Bytes
+
 pub fn new_history() -> History { History {} }
 
 // Turns count from 1, so someone who hasn't had one has waited longest.
@@ -28,6 +31,9 @@ pub fn History.last_turn(self, person: Person) -> Size { @last_turns.get(person)
 pub fn History.has_played(self, entry: Entry) -> Bool {
   @played_up_to.get(entry.track) is some(id) and entry.id <= id
 }
+
+// Whether no entry with this id or a later one would count as played.
+pub fn History.is_before_id(self, id: Int) -> Bool { @played_up_to.all((_, newest) => newest < id) }
 
 pub fn History.previous_artist(self) -> Artist? { @previous.map(track => catalog.artist_of(track)) }
 
