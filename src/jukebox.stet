@@ -42,9 +42,10 @@ pub fn Jukebox.snapshot(self, now: MonotonicTime) -> Snapshot {
   Snapshot { player: @player.to_saved(now), version: @log.version }
 }
 
-// Returns none if no jukebox could have made this snapshot.
-pub fn restore(snapshot: Snapshot, seed: u64, now: MonotonicTime) -> Jukebox? {
-  restored = try player.restore(snapshot.player, seed, now)
+pub fn restore(snapshot: Snapshot, seed: u64, now: MonotonicTime) -> Jukebox {
+  require snapshot.player.is_consistent()
+
+  restored = player.restore(snapshot.player, seed, now)
   Jukebox { player: restored, log: changes.new_log(snapshot.version) }
 }
 

@@ -1,4 +1,4 @@
-// music-queue --listen HOST:PORT
+// music-queue --listen HOST:PORT [--data FOLDER]
 //
 // A control server for a simulated music player that coworkers share. README.md has the protocol.
 
@@ -7,7 +7,9 @@ import net
 import shared_state
 import tasks
 import server/listener
-import ./state { Shared }
+import ./data_folder
+import ./state { Lock, Shared }
+import ./storage { FolderStorage, Storage }
 import ./talk
 import ./waiting { HalfClosed }
 
@@ -16,13 +18,19 @@ claim never uses shared_state.change except [state.run, state.catch_up]
 
 data Options is cli.Cli {
   listen: net.Address,  // where callers connect
+  data: cli.File?,      // the folder that keeps the queue and the player through a restart
 }
 
 // The exit code is 2 for a bad option, and 1 for any other failure.
 fn main() {
-  Options { listen: address } = cli.read<Options>("music-queue")
+  Options { listen: address, data } = cli.read<Options>("music-queue")
+  folder = data.map(name => data_folder.open(name.path()))
+  shared = state.new(folder)
   half_closed_limit = talk.options.effective_max_connections().ceil_div(2)
-  with Shared = state.new(), HalfClosed = waiting.new_tickets(half_closed_limit) {
+  with Shared = take shared,
+      Lock = state.new_lock(),
+      Storage = FolderStorage { folder },
+      HalfClosed = waiting.new_tickets(half_closed_limit) {
     has_listened = listener.serve(
       address.host,
       address.port,

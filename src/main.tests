@@ -2,6 +2,7 @@
 // race can be repeated.
 import tasks
 import server/scenarios { checkpoint, close, kill, send_sigterm, start, wait, write_bytes }
+import ./callers { current_version, is_closed, queued_ids, receive, send, status, version_in }
 import ./changes { Topic }
 
 with scenarios
@@ -9,36 +10,6 @@ with scenarios
 fn with_server(scenario: fn()) {
   scenarios.run(main, settings: ["--listen", "127.0.0.1:8090"], scenario)
 }
-
-// Sends text on the named connection, which stays open, and returns what arrives within a second,
-// apart from a greeting. A reply takes 100 ms of the simulated time.
-fn send(connection: Str, text: Str) -> Text {
-  arrived = write_bytes(connection, text, 1s).bytes().utf8_lossy()
-  if arrived.starts_with("music-queue\t") { arrived.cut('\n').1 else "" } else { arrived }
-}
-
-fn receive(connection: Str) -> Text { send(connection, "") }
-
-fn is_closed(connection: Str) -> Bool { write_bytes(connection, "", 1s).is_closed() }
-
-// The ids of the queue's entries, as in "e2 e1".
-fn queued_ids() -> Text {
-  rows = send("observer", "queue\n")
-  rows.lines().filter_map(row => row.split('\t').get(2)).join(" ")
-}
-
-// One row of the status, without its label.
-fn status(label: Str) -> Text? {
-  rows = send("observer", "status\n")
-  Text(try rows.lines().filter_map(row => row.strip_prefix("{label}\t")).first())
-}
-
-fn version_in(reply: Str) -> Int {
-  reply.lines().filter_map(row => row.strip_prefix("version\t")?.to_int()).first()
-    else panic("the reply has no version")
-}
-
-fn current_version() -> Int { version_in(send("observer", "status\n")) }
 
 test "a search lists the tracks that match" {
   with_server(() => {
@@ -532,5 +503,14 @@ test "a restart empties the queue, and entry ids start again from e1" {
 
     expect send("b", "queue\nname bob\nadd t2\n") == "ok\nok\nadded\te1\nok\n"
     expect send("a", "queue\n") == "entry\t1\te1\tbob\tt2\t214\tPaper Jam\tToner Low\nok\n"
+  })
+}
+
+test "without --data, nothing is written" {
+  with_server(() => {
+    _ = send("a", "name annabel\nadd t56\nplay\n")
+    wait(10s)
+    send_sigterm()
+    expect scenarios.count_writes_containing("annabel") == 0
   })
 }

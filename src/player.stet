@@ -53,16 +53,22 @@ pub fn Player.to_saved(self, now: MonotonicTime) -> SavedPlayer {
   SavedPlayer { queue: @queue, playback, is_shuffled: @is_shuffled, history: @history }
 }
 
-// Returns none if the parts contradict each other, so that no player could have saved them.
-pub fn restore(saved: SavedPlayer, seed: u64, now: MonotonicTime) -> Player? {
+// Whether the parts agree with each other, as they do in whatever a player has saved.
+pub fn SavedPlayer.is_consistent(self) -> Bool {
+  @history.is_before_id(@queue.next_id) and match @playback {
+    :stopped => true
+    :playing(entry, _) | :paused(entry, _) => @queue.started_id == entry.id
+  }
+}
+
+pub fn restore(saved: SavedPlayer, seed: u64, now: MonotonicTime) -> Player {
+  require saved.is_consistent()
+
   playback: Playback = match saved.playback {
     :stopped => :stopped
     :playing(entry, elapsed) => :playing(entry, now - elapsed)
     :paused(entry, elapsed) => :paused(entry, elapsed)
   }
-
-  if playback.current() is some(entry) and saved.queue.started_id != entry.id { return none }
-  if not saved.history.is_before_id(saved.queue.next_id) { return none }
 
   Player {
     queue: saved.queue,

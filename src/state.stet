@@ -1,23 +1,47 @@
-// The jukebox that all connections share, and the real clock that drives it.
+// The jukebox that all connections share, and the real clock that drives it. A change is made on a
+// draft, which is saved before it's shared, so no caller can learn of one that a crash would lose.
+import semaphore { Semaphore }
 import shared_state { SharedState }
 import tasks
 import ./changes { ChangeLog }
+import ./data_folder { DataFolder, Unusable }
 import ./jukebox { Jukebox }
 import ./player { Command }
 import ./queue { Person }
+import ./storage { Storage }
 
 // The queue is a plain List, which each change copies, because edits go by position. At its limit
 // that takes microseconds.
-pub shared port Shared = SharedState<Jukebox>
+pub shared port Shared = SharedState<Frozen<Jukebox>>
+
+// Other tasks run during a save, so this is held from `catch_up` until its time has been used.
+pub shared port Lock = Semaphore
+
+pub fn new_lock() -> Semaphore { Semaphore.new(1) }
 
 // Every change wakes this.
 pub const changed: tasks.Notify = tasks.Notify.new()
 
 // Versions start from the time in microseconds. A change takes longer than one, so that's above
-// every version of an earlier run.
-pub fn new() -> SharedState<Jukebox> {
+// every version of an earlier run, unless the date has been set back. Only a folder can tell that.
+pub fn new(folder: read DataFolder? = none) -> SharedState<Frozen<Jukebox>> {
   first_version = Size.of(Clock.now().micros()) else panic("the date is out of range")
-  shared_state.new(jukebox.new(Random.bytes(8).load_le64(0), first_version))
+  seed = Random.bytes(8).load_le64(0)
+  first = match folder {
+    some(opened) => resume(opened, seed, first_version)
+    none => jukebox.new(seed, first_version)
+  }
+
+  shared_state.new(Frozen.of(first))
+}
+
+// A greeting gives out the run's first version, so that has to be saved like any change.
+fn resume(folder: DataFolder, seed: u64, min_version: Size) -> Jukebox {
+  loaded = folder.load() else jukebox.new(seed, 0).snapshot(Clock.monotonic())
+  snapshot = loaded.for_next_run(min_version)
+  if not snapshot.player.is_consistent() { fail Unusable.damaged }
+  folder.save(snapshot)
+  jukebox.restore(snapshot, seed, Clock.monotonic())  // The clock doesn't run during that save.
 }
 
 pub fn run(commands: [Command], caller: Person?) -> List<Int> {
@@ -31,17 +55,21 @@ pub fn run(commands: [Command], caller: Person?) -> List<Int> {
 
   claim if succeeds { last Jukebox.run returned ids and ids == result }
 
-  now = catch_up()
-  shared_state.change(Shared, (shared, tx) => {
-    tx.wake_all(changed)
-    shared.run(commands, caller, now)
+  semaphore.with_permit(Lock, () => {
+    now = catch_up()
+    var draft = copy current().value
+    added = draft.run(commands, caller, now)
+    commit(draft, now)
+    added
   })
 }
 
 // Calls `view` with the jukebox as it is now, and the time.
 pub fn look<R: Owned>(view: pure fn(Jukebox, MonotonicTime) -> R) -> R {
-  now = catch_up()
-  shared_state.read(Shared, shared => view(shared, now))
+  semaphore.with_permit(Lock, () => {
+    now = catch_up()
+    view(current().value, now)
+  })
 }
 
 // This changes nothing, so the test of a wait may call it.
@@ -51,27 +79,37 @@ pub fn change_log() -> ChangeLog { shared_state.read(Shared, shared => shared.lo
 // canceled.
 pub fn run_clock() {
   while not tasks.is_canceled() {
-    now = catch_up()
+    _ = semaphore.with_permit(Lock, () => catch_up()) catch _ { return }
     end = track_end()
-    time_left = end.map(time => time - now) else forever
+    time_left = end.map(time => time - Clock.monotonic()) else forever
     _ = changed.wait_until(time_left, () => track_end() != end)
   }
 }
 
-fn track_end() -> MonotonicTime? {
-  shared_state.read(Shared, shared => shared.player.playback.ends_at())
-}
+fn track_end() -> MonotonicTime? { current().player.playback.ends_at() }
 
-// Brings the player up to the present, and returns that time. The server has one core and nothing
-// here waits, so no other task runs before the caller has used it.
+fn current() -> Frozen<Jukebox> { shared_state.read(Shared, shared => shared) }
+
+// Brings the player up to the present, and returns that time. The caller has to hold the Lock.
 fn catch_up() -> MonotonicTime {
   now = Clock.monotonic()
-  if shared_state.read(Shared, shared => shared.player.has_track_ended(now)) {
-    shared_state.change(Shared, (shared, tx) => {
-      tx.wake_all(changed)
-      shared.catch_up(now)
-    })
+  if current().player.has_track_ended(now) {
+    var draft = copy current().value
+    draft.catch_up(now)
+    commit(draft, now)
   }
 
   now
+}
+
+fn commit(take draft: Jukebox, now: MonotonicTime) {
+  if Storage.is_on() { storage.save_or_exit(draft.snapshot(now)) }
+  share(Frozen.of(draft))
+}
+
+fn share(next: Frozen<Jukebox>) {
+  shared_state.change(Shared, (shared, tx) => {
+    tx.wake_all(changed)
+    shared = next
+  })
 }

@@ -4,11 +4,13 @@ import tasks
 import server/listener { Connection }
 import ./catalog
 import ./changes
+import ./jukebox { Refused }
 import ./player { Command }
 import ./queue { Person }
 import ./reply
 import ./request { BadRequest, Request }
 import ./state
+import ./storage { Storage }
 import ./waiting
 
 const max_line_size = 1024
@@ -23,8 +25,12 @@ pub const options: listener.Options = listener.Options {
 }
 
 pub fn handle_connection(edit connection: Connection) {
-  answer_requests(edit connection) catch BadRequest(bad) {
-    connection.send(reply.error("bad-request", bad.message))
+  answer_requests(edit connection) catch e {
+    match e {
+      BadRequest(bad) => connection.send(reply.error("bad-request", bad.message))
+      tasks.CancelReason(_) => fail listener.EndReason.draining  // It was waiting behind a save.
+      listener.EndReason(reason) => fail reason
+    }
   }
 }
 
@@ -51,11 +57,14 @@ fn answer_requests(edit connection: Connection) {
     }
 
     connection.send(answer)
+
+    // Otherwise a reply would be held back until the requests that came with it had been saved.
+    if Storage.is_on() { connection.flush() }
   }
 }
 
 fn run_one(command: Command, caller: Person?) -> Text {
-  reply.added(state.run([command], caller)) catch refused { reply.refused(refused.reason) }
+  reply.added(state.run([command], caller)) catch Refused(refused) { reply.refused(refused.reason) }
 }
 
 // List mode. Nothing is run until `end`, so a list holds nobody up while it arrives, and one that's
@@ -82,7 +91,7 @@ fn run_list(edit connection: Connection, caller: Person?) -> Text {
     }
   }
 
-  reply.added(state.run(commands, caller)) catch refused { reply.list_refused(refused) }
+  reply.added(state.run(commands, caller)) catch Refused(refused) { reply.list_refused(refused) }
 }
 
 fn read_request(edit connection: Connection) -> Request {

@@ -1,0 +1,32 @@
+// What callers do in a scene, for main.tests and restart.tests.
+import server/scenarios { write_bytes }
+
+// Sends text on the named connection, which stays open, and returns what arrives within a second,
+// apart from a greeting. A reply takes 100 ms of the simulated time.
+pub fn send(connection: Str, text: Str) -> Text {
+  arrived = write_bytes(connection, text, 1s).bytes().utf8_lossy()
+  if arrived.starts_with("music-queue\t") { arrived.cut('\n').1 else "" } else { arrived }
+}
+
+pub fn receive(connection: Str) -> Text { send(connection, "") }
+
+pub fn is_closed(connection: Str) -> Bool { write_bytes(connection, "", 1s).is_closed() }
+
+// The ids of the queue's entries, as in "e2 e1".
+pub fn queued_ids() -> Text {
+  rows = send("observer", "queue\n")
+  rows.lines().filter_map(row => row.split('\t').get(2)).join(" ")
+}
+
+// One row of the status, without its label.
+pub fn status(label: Str) -> Text? {
+  rows = send("observer", "status\n")
+  Text(try rows.lines().filter_map(row => row.strip_prefix("{label}\t")).first())
+}
+
+pub fn version_in(reply: Str) -> Int {
+  reply.lines().filter_map(row => row.strip_prefix("version\t")?.to_int()).first()
+    else panic("the reply has no version")
+}
+
+pub fn current_version() -> Int { version_in(send("observer", "status\n")) }

@@ -1,0 +1,187 @@
+// These tests run the real main with `--data`, on a simulated network, clock and disk.
+import tasks
+import server/scenarios {
+  checkpoint, close, kill, move_clock, power_loss, read_file, read_file_bytes, run_command,
+  send_sigterm, set_disk_fault, start, wait, write_bytes, write_file,
+}
+import ./callers { current_version, queued_ids, receive, send, status, version_in }
+import ./main
+
+with scenarios
+
+fn with_server(scenario: fn()) {
+  scenarios.run(
+    main.main,
+    settings: ["--listen", "127.0.0.1:8090", "--data", "var/music"],
+    scenario,
+  )
+}
+
+// Runs a server on another port, until it exits.
+fn run_other_server(folder: Str) -> scenarios.CommandResult {
+  run_command("--listen 127.0.0.1:8091 --data {folder}")
+}
+
+type Stop = sigterm | kill | power_loss
+
+fn stop(how: Stop) {
+  match how {
+    :sigterm => send_sigterm()
+    :kill => kill()
+    :power_loss => power_loss()
+  }
+}
+
+fn start_again() {
+  for name in ["a", "b", "w", "observer"] {
+    _ = write_bytes(name, "", 1ms)  // Only a connection that has been used can be closed.
+    close(name)
+  }
+
+  start([])
+}
+
+fn restart(how: Stop) {
+  stop(how)
+  start_again()
+}
+
+// The current entry's id, owner and track.
+fn current() -> (Text, Text, Text) {
+  row = status("current") else panic("the player stopped")
+  [id, owner, track, ..] = row.split('\t').list() else panic("the row is too short")
+  (id, owner, track)
+}
+
+test "the queue, the player and the ids are kept through restarts" {
+  how = each(Stop.all)
+  with_server(() => {
+    _ = send("a", "name ann\nadd t1\nadd t6\n")
+    _ = send("b", "name bob\nadd t11 1\nplay\n")
+    wait(7s)
+    _ = send("b", "pause\n")
+    expect status("elapsed") == "7"
+    restart(how)
+    expect send("a", "queue\n")
+      == "entry\t1\te3\tbob\tt11\t254\tMira Okafor\tWindow Seat\n"
+        + "entry\t2\te1\tann\tt1\t187\tPaper Jam\tTray Two Is Empty\n"
+        + "entry\t3\te2\tann\tt6\t132\tThe Standups\tNo Blockers\nok\n"
+    expect status("state") == "paused" and current().0 == "e3"
+    expect status("elapsed") == "7" and status("shuffle") == "off"
+
+    expect send("a", "skip\nremove e1\n") == "ok\nok\n"
+    restart(how)
+    expect queued_ids() == "e3 e2"
+    expect status("state") == "paused" and current() == ("e1", "ann", "t1")
+    expect send("a", "skip\n") == "ok\n" and current().0 == "e2"
+
+    expect send("a", "name ann\nclear\n") == "ok\nok\n"
+    restart(how)
+    expect send("a", "add t16\n").starts_with("error no-name")
+    expect send("a", "name cy\nadd t16\n") == "ok\nadded\te4\nok\n"
+    expect send("a", "remove e1\n").starts_with("error no-such-entry")
+
+    saved = read_file_bytes("var/music/state")
+    expect send("a", "list\nremove e4\nremove e9\nend\n").starts_with("error no-such-entry")
+    expect send("a", "list\nclear\n") == ""
+    expect read_file_bytes("var/music/state") == saved
+    restart(how)
+    expect send("a", "queue\n")
+      == "entry\t1\te4\tcy\tt16\t149\tCafé Électrique\tDouble Espresso\nok\n"
+
+    version = current_version()
+    stop(how)
+    move_clock(-24h)
+    start_again()
+    news = send("w", "wait since {version}\n")
+    expect news.starts_with("changed\tqueue\nchanged\tplayer\nchanged\tshuffle\nversion\t")
+    expect version_in(news) > version
+  })
+}
+
+test "a run that changes nothing still uses up its version" {
+  with_server(() => {
+    for _ in 0..3 {
+      version = current_version()
+      move_clock(-24h)
+      restart(:power_loss)
+      expect current_version() > version
+    }
+  })
+}
+
+test "an id is used up even by a list that leaves the queue as it was" {
+  with_server(() => {
+    expect send("a", "name ann\nlist\nadd t1\nremove e1\nend\n") == "ok\nadded\te1\nok\n"
+    restart(:power_loss)
+    expect send("b", "name bob\nadd t2\n") == "ok\nadded\te2\nok\n"
+  })
+}
+
+test "shuffle keeps its round and its turns through restarts" {
+  how = each(Stop.all)
+  with_server(() => {
+    _ = send("a", "name ann\nadd t1\nadd t6\n")
+    _ = send("b", "name bob\nadd t11\nadd t16\nshuffle on\nplay\n")
+    var played: List<(Text, Text, Text)> = [current()]
+    for i in 0..3 {
+      restart(how)
+      expect send("a", "skip\n") == "ok\n"
+      played.push(current())
+      expect played[i + 1].1 != played[i].1
+    }
+
+    expect Set.of(played.map(play => play.2)).size == 4
+  })
+}
+
+test "a second server can't use the folder, and the first goes on" {
+  with_server(() => {
+    second = run_other_server("var/music")
+    expect second.exit_code == 1 and second.stdout == ""
+    expect second.stderr.contains("the data folder is in use by another server")
+
+    expect send("a", "name ann\nadd t1\n") == "ok\nadded\te1\nok\n"
+    restart(:kill)
+    expect queued_ids() == "e1"
+  })
+}
+
+test "a plain file isn't used as the folder" {
+  with_server(() => {
+    write_file("notes", "milk")
+    other = run_other_server("notes")
+    expect other.exit_code == 1 and other.stdout == "" and other.stderr.contains("notes")
+    expect read_file("notes") == "milk"
+  })
+}
+
+test "damaged data stops the server, and is left as it was" {
+  with_server(() => {
+    _ = send("a", "name ann\nadd t1\n")
+    send_sigterm()
+    saved = read_file_bytes("var/music/state") else panic("nothing was saved")
+    for damaged in [saved.replace("ann", "bob"), copy saved[..saved.size / 2], []] {
+      write_file("var/music/state", damaged)
+      next = run_other_server("var/music")
+      expect next.exit_code == 1 and next.stdout == "" and next.stderr.contains("is damaged")
+      expect read_file_bytes("var/music/state") == damaged
+    }
+  })
+}
+
+test "a save that fails ends the server, and nobody is told of its change" {
+  fault: scenarios.DiskFault = each(:full, :error)
+  with_server(() => {
+    _ = send("a", "name ann\nadd t1\n")
+    _ = send("w", "wait\n")
+    since = checkpoint()
+    set_disk_fault(fault)
+    expect send("a", "list\nadd t2\nadd t3\nend\n") == "" and receive("w") == ""
+    expect since.exit_codes() == [1] and since.was_logged("couldn't save")
+
+    set_disk_fault(:ok)
+    start_again()
+    expect queued_ids() == "e1"
+  })
+}
