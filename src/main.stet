@@ -8,6 +8,7 @@ import shared_state
 import tasks
 import server/listener
 import ./data_folder
+import ./play_clock { PlayClock }
 import ./state { Lock, Shared }
 import ./storage { FolderStorage, Storage }
 import ./talk
@@ -29,6 +30,7 @@ fn main() {
   half_closed_limit = talk.options.effective_max_connections().ceil_div(2)
   with Shared = take shared,
       Lock = state.new_lock(),
+      PlayClock = play_clock.new(),
       Storage = FolderStorage { folder },
       HalfClosed = waiting.new_tickets(half_closed_limit) {
     has_listened = listener.serve(

@@ -135,6 +135,101 @@ test "shuffle keeps its round and its turns through restarts" {
   })
 }
 
+fn elapsed() -> Int { status("elapsed")?.to_int() else panic("the player stopped") }
+
+test "the clock stands still while the server is down" {
+  how = each(Stop.all)
+  with_server(() => {
+    _ = send("a", "name ann\nadd t59\nadd t1\nplay\n")
+    wait(8s)
+    stop(how)
+    wait(1m)
+    start_again()
+    resumed = checkpoint()
+    place = elapsed()
+    expect if how == :sigterm { place == 8 } else { 3 <= place <= 8 }
+    expect status("state") == "playing" and current().0 == "e1"
+
+    _ = send("w", "wait\n")
+    expect write_bytes("w", "", 1m).bytes().starts_with("changed\tplayer\nversion")
+    expect (checkpoint().at - resumed.at - (20 - place) * 1000).abs() <= 300
+    expect current().0 == "e2"
+  })
+}
+
+test "a crash never puts a track forward, or back by more than 5 seconds" {
+  played = each(500ms, 1.8s, 5.2s, 7.7s, 61s)
+  with_server(() => {
+    _ = send("a", "name ann\nadd t1\nplay\n")
+    close("a")
+    wait(played)
+    restart(:power_loss)
+    expect played - 5s <= 1s * elapsed() <= played
+  })
+}
+
+test "a paused track keeps its place to a fraction of a second" {
+  with_server(() => {
+    _ = send("a", "name ann\nadd t57\nadd t1\nplay\n")
+    wait(3.5s)
+    _ = send("a", "pause\n")  // With the time for a reply, 1.4 of its 5 seconds are left.
+    wait(1m)
+    restart(:power_loss)
+    resumed = checkpoint()
+    _ = send("a", "play\n")
+    _ = send("w", "wait\n")
+    expect write_bytes("w", "", 1m).bytes().starts_with("changed\tplayer\n")
+    expect 1400 <= checkpoint().at - resumed.at <= 1600
+  })
+}
+
+test "a track that starts with nobody connected is saved at once" {
+  with_server(() => {
+    _ = send("a", "name ann\nadd t56\nadd t57\nadd t1\nplay\n")
+    close("a")
+    wait(7s)
+    restart(:power_loss)
+    expect current().0 == "e3"
+  })
+}
+
+test "no song is used up while the server is slow to stop or to start" {
+  with_server(() => {
+    _ = send("a", "name ann\nadd t59\nplay\n")
+    wait(8s)
+    set_disk_fault(:slow(100ms))
+    since = checkpoint()
+    _ = tasks.all(
+      () => send("a", "add t1\n".repeat(100)),
+      () => {
+        wait(100ms)
+        send_sigterm()
+      },
+    )
+    expect since.exit_codes() == [0] and 3000 <= checkpoint().at - since.at <= 5000
+
+    set_disk_fault(:slow(1s))
+    start_again()
+    set_disk_fault(:ok)
+    expect elapsed() == 8
+  })
+}
+
+test "saving a track's place isn't a change, but failing to ends the server" {
+  with_server(() => {
+    _ = send("a", "name ann\nadd t1\nplay\n")
+    version = current_version()
+    _ = send("w", "wait\n")
+    wait(30s)
+    expect receive("w") == "" and current_version() == version
+
+    since = checkpoint()
+    set_disk_fault(:full)
+    wait(5s)
+    expect since.exit_codes() == [1] and since.was_logged("couldn't save")
+  })
+}
+
 test "a second server can't use the folder, and the first goes on" {
   with_server(() => {
     second = run_other_server("var/music")

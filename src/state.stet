@@ -1,11 +1,13 @@
 // The jukebox that all connections share, and the real clock that drives it. A change is made on a
 // draft, which is saved before it's shared, so no caller can learn of one that a crash would lose.
+import net { Signal }
 import semaphore { Semaphore }
 import shared_state { SharedState }
 import tasks
 import ./changes { ChangeLog }
 import ./data_folder { DataFolder, Unusable }
 import ./jukebox { Jukebox }
+import ./play_clock { PlayClock }
 import ./player { Command }
 import ./queue { Person }
 import ./storage { Storage }
@@ -75,25 +77,45 @@ pub fn look<R: Owned>(view: pure fn(Jukebox, MonotonicTime) -> R) -> R {
 // This changes nothing, so the test of a wait may call it.
 pub fn change_log() -> ChangeLog { shared_state.read(Shared, shared => shared.log) }
 
-// Starts each track on time, for the callers who are waiting to hear of it. Runs until it's
-// canceled.
+// With a data folder, the clock stops as soon as a shutdown begins. That can spend seconds on its
+// last callers, and no song may be used up meanwhile.
 pub fn run_clock() {
+  if not Storage.is_on() { return keep_up() }
+
+  tasks.cancel_when(keep_up, () => {
+    _ = Signal.wait_for_term()
+    PlayClock.stop(Clock.monotonic())
+  })
+
+  tasks.uncanceled(forever, tick)
+}
+
+// Starts each track on time, and saves its place, even if no caller asks. Runs until it's canceled.
+fn keep_up() {
   while not tasks.is_canceled() {
-    _ = semaphore.with_permit(Lock, () => catch_up()) catch _ { return }
-    end = track_end()
-    time_left = end.map(time => time - Clock.monotonic()) else forever
-    _ = changed.wait_until(time_left, () => track_end() != end)
+    tick()
+    due = next_due()
+    time_left = due.map(time => time - Clock.monotonic()) else forever
+    _ = changed.wait_until(time_left, () => next_due() != due)
   }
 }
 
-fn track_end() -> MonotonicTime? { current().player.playback.ends_at() }
+fn tick() {
+  _ = semaphore.with_permit(Lock, () => catch_up()) catch tasks.CancelReason(_) { return }
+}
+
+// When `catch_up` will next have something to do, unless nothing is playing.
+fn next_due() -> MonotonicTime? {
+  end = try current().player.playback.ends_at()
+  if Storage.is_on() { min(end, PlayClock.next_save()) } else { end }
+}
 
 fn current() -> Frozen<Jukebox> { shared_state.read(Shared, shared => shared) }
 
 // Brings the player up to the present, and returns that time. The caller has to hold the Lock.
 fn catch_up() -> MonotonicTime {
-  now = Clock.monotonic()
-  if current().player.has_track_ended(now) {
+  now = PlayClock.time_at(Clock.monotonic())
+  if next_due() is some(due) and due <= now {
     var draft = copy current().value
     draft.catch_up(now)
     commit(draft, now)
@@ -103,7 +125,11 @@ fn catch_up() -> MonotonicTime {
 }
 
 fn commit(take draft: Jukebox, now: MonotonicTime) {
-  if Storage.is_on() { storage.save_or_exit(draft.snapshot(now)) }
+  if Storage.is_on() {
+    storage.save_or_exit(draft.snapshot(now))
+    PlayClock.note_save(now)
+  }
+
   share(Frozen.of(draft))
 }
 

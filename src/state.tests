@@ -1,6 +1,9 @@
 // Nothing runs the clock here, as if its task were late.
 
-with Shared = new(), Lock = new_lock(), Storage = storage.FolderStorage { folder: none }
+with Shared = new(),
+  Lock = new_lock(),
+  PlayClock = play_clock.new(),
+  Storage = storage.FolderStorage { folder: none }
 
 // Entry 1 lasts 2 seconds, and this returns a second after it has ended.
 fn play_past_first_track() {
