@@ -280,3 +280,81 @@ test "a save that fails ends the server, and nobody is told of its change" {
     expect queued_ids() == "e1"
   })
 }
+
+test "nobody learns of a change while it's being saved" {
+  request = each("queue\n", "status\n", "wait\n", "remove e1\n")
+  with_server(() => {
+    _ = send("a", "name ann\nadd t1\n")
+    version = current_version()
+    set_disk_fault(:slow(5s))
+    expect send("a", "clear\n") == ""
+    expect send("observer", request) == ""
+    expect write_bytes("w", "", 1s).bytes() == "music-queue\t{version}\n"
+
+    set_disk_fault(:ok)
+    wait(10s)
+    expect receive("a") == "ok\n" and receive("observer") != ""
+  })
+}
+
+test "callers who act at once during slow saves lose none of each other's changes" {
+  with_server(() => {
+    _ = send("a", "name ann\nadd t56\nplay\n")
+    set_disk_fault(:slow(400ms))
+    simulate(only: [], () => {
+      _ = tasks.map_index(4, i => send("caller-{i}", "name p{i}\nadd t1\n"))
+      wait(10s)
+    })
+
+    set_disk_fault(:ok)
+    restart(:power_loss)
+    expect queued_ids() == "e1 e2 e3 e4 e5"
+  })
+}
+
+// The ids of this person's entries in a reply to `queue`.
+fn ids_of(owner: Str, rows: Str) -> List<Text> {
+  rows.lines()
+    .filter(row => row.split('\t').get(3) == owner)
+    .filter_map(row => Text(try row.split('\t').get(2)))
+}
+
+test "whatever fails, what anyone was told of is kept, and a list is kept whole or not at all" {
+  with_server(() => {
+    _ = send("a", "name ann\nadd t1\nplay\n")
+    _ = send("b", "name bob\n")
+    list = "list\nadd t2\nadd t3\nend\n"
+    (to_ann, to_bob, seen) = simulate(
+      () => tasks.all(
+        () => send("a", list),
+        () => send("b", list),
+        () => send("w", "wait\n") + send("w", "queue\nstatus\n"),
+      )
+    )
+
+    restart(:power_loss)
+    kept = send("observer", "queue\n")
+    for (owner, answer) in [("ann", to_ann), ("bob", to_bob)] {
+      ids = ids_of(owner, kept).filter(id => id != "e1")
+      expect ids.size is 0 | 2
+      expect ids_of(owner, seen).all(id => ids_of(owner, kept).has(id))
+      if answer.ends_with("ok\n") { expect answer == "added\t{ids[0]}\nadded\t{ids[1]}\nok\n" }
+    }
+
+    if seen.contains("version\t") { expect current_version() > version_in(seen) }
+    expect send("a", "name cy\nadd t4\n") == "ok\nadded\te{kept.lines().size}\nok\n"
+    expect current() == ("e1", "ann", "t1")
+  })
+}
+
+test "whatever fails while the server stops and starts, nothing is lost" {
+  with_server(() => {
+    _ = send("a", "name ann\nadd t1\nadd t2\nplay\n")
+    version = current_version()
+    move_clock(-24h)
+    simulate(() => start([]))
+
+    restart(:power_loss)
+    expect queued_ids() == "e1 e2" and current().0 == "e1" and current_version() > version
+  })
+}
