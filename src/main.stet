@@ -27,7 +27,8 @@ fn main() {
   Options { listen: address, data } = cli.read<Options>("music-queue")
   folder = data.map(name => data_folder.open(name.path()))
   shared = state.new(folder)
-  half_closed_limit = talk.options.effective_max_connections().ceil_div(2)
+  options = talk.options(has_folder: folder is not none)
+  half_closed_limit = options.effective_max_connections().ceil_div(2)
   with Shared = take shared,
       Lock = state.new_lock(),
       PlayClock = play_clock.new(),
@@ -36,7 +37,7 @@ fn main() {
     has_listened = listener.serve(
       address.host,
       address.port,
-      talk.options,
+      options,
       port => Console.line("listening on {address.line_with_port(port)}"),
       connection => talk.handle_connection(edit connection),
       talk.send_goodbye,

@@ -16,12 +16,15 @@ import ./waiting
 const max_line_size = 1024
 const max_list_size = 2 * queue.max_entries  // room to replace a whole queue, entry by entry
 
-pub const options: listener.Options = listener.Options {
-  idle_timeout: 10m,
-  shutdown_timeout: 4s,
-  files_per_connection: 0,
-  memory_per_connection: 128 << 10,
-  limits: tasks.Limits { cpu: :per_slice(10s), memory: 16 << 20 },
+// A save opens a file. If a crowd of callers could leave no room for that, it would end the server.
+pub fn options(has_folder: Bool) -> listener.Options {
+  listener.Options {
+    idle_timeout: 10m,
+    shutdown_timeout: 4s,
+    files_per_connection: if has_folder { 1 } else { 0 },
+    memory_per_connection: 128 << 10,
+    limits: tasks.Limits { cpu: :per_slice(10s), memory: 16 << 20 },
+  }
 }
 
 pub fn handle_connection(edit connection: Connection) {
