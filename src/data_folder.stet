@@ -33,13 +33,23 @@ pub fn open(path: Path) -> DataFolder {
 
 // Returns none if nothing has ever been saved here.
 pub fn DataFolder.load(self) -> Snapshot? {
+  claim if succeeds and result is none { io.Folder.read failed io.Error { reason: :missing, .. } }
+
   contents = @folder.read(file_name) catch io.Error { reason: :missing, .. } { return none }
   snapshot = decode(contents) else fail Unusable.damaged
   snapshot
 }
 
 // Once this has returned, the snapshot survives a power loss.
-pub fn DataFolder.save(self, snapshot: Snapshot) { @folder.save(file_name, encode(snapshot)) }
+pub fn DataFolder.save(self, snapshot: Snapshot) {
+  claim if succeeds {
+    last encode(encoded) returned contents
+      and identical(encoded, snapshot)
+      and io.Folder.save(data: contents, durable: true) returned _
+  }
+
+  @folder.save(file_name, encode(snapshot))
+}
 
 fn encode(snapshot: Snapshot) -> List<u8> {
   var contents = bytes.encode(snapshot)
@@ -52,3 +62,5 @@ fn decode(contents: [u8]) -> Snapshot? {
   if contents.le32(body.size) != crc.crc32(0, body) { return none }
   bytes.try_decode<Snapshot>(body)
 }
+
+pub proof fn snapshot_reads_back(snapshot: Snapshot) { claim decode(encode(snapshot)) == snapshot }

@@ -1,7 +1,7 @@
 // The one way in to the player. Commands come in lists, which happen whole or not at all.
 import bytes { Bytes }
 import ./changes { ChangeLog, Topic }
-import ./player { Command, Player, SavedPlayer }
+import ./player { Command, Playback, Player, SavedPlayer }
 import ./queue { Person }
 import ./refusal { Refusal }
 
@@ -39,11 +39,13 @@ pub data Snapshot { player: SavedPlayer, version: Size }
 pub Snapshot is Bytes { is_saved = true }
 
 pub fn Jukebox.snapshot(self, now: MonotonicTime) -> Snapshot {
+  claim result.describes(self, now)
+
   Snapshot { player: @player.to_saved(now), version: @log.version }
 }
 
 pub fn restore(snapshot: Snapshot, seed: u64, now: MonotonicTime) -> Jukebox {
-  require snapshot.player.is_consistent()
+  proved require snapshot.player.is_consistent()
 
   restored = player.restore(snapshot.player, seed, now)
   Jukebox { player: restored, log: changes.new_log(snapshot.version) }
@@ -112,6 +114,37 @@ fn Jukebox.commit(edit self, take draft: Player) {
   if draft.is_shuffled != @player.is_shuffled { topics.push(:shuffle) }
   @log.record(topics)
   @player = draft
+}
+
+pub spec fn Snapshot.describes(self, jukebox: Jukebox, now: MonotonicTime) -> Bool {
+  @player.describes(jukebox.player, now) and @version == jukebox.log.version
+}
+
+// This is only here to be proved. A jukebox is saved, and the next run starts from that, whatever
+// its date and its clock say.
+pub fn after_restart(
+  before: Jukebox,
+  saved_at: MonotonicTime,
+  min_version: Size,
+  seed: u64,
+  now: MonotonicTime,
+) -> Jukebox {
+  // Shuffle has forgotten nothing, and play goes on from the same place in the same queue.
+  claim identical(result.player.queue, before.player.queue)
+  claim identical(result.player.history, before.player.history)
+  claim result.player.is_shuffled == before.player.is_shuffled
+
+  // No time has passed for the current track.
+  claim result.player.playback == match before.player.playback {
+    :playing(entry, since) => Playback.playing(entry, now - (saved_at - since))
+    else => before.player.playback
+  }
+
+  // The next id isn't one that anybody holds, and every topic is news to every caller.
+  claim result.player.queue.next_id >= before.player.queue.next_id
+  claim every topic: Topic { result.log.changed_at(topic) > before.log.version }
+
+  restore(before.snapshot(saved_at).for_next_run(min_version), seed, now)
 }
 
 spec type Outcome =

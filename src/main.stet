@@ -16,6 +16,7 @@ import ./waiting { HalfClosed }
 
 // These are the only ways to change the jukebox, so no request gets round their claims.
 claim never uses shared_state.change except [state.run, state.catch_up]
+claim never uses shared_state.change except [state.commit]
 
 data Options is cli.Cli {
   listen: net.Address,  // where callers connect

@@ -44,6 +44,8 @@ pub type SavedPlayback =
   | paused(entry: Entry, elapsed: Duration)
 
 pub fn Player.to_saved(self, now: MonotonicTime) -> SavedPlayer {
+  claim result.describes(self, now) and result.is_consistent()
+
   playback: SavedPlayback = match @playback {
     :stopped => :stopped
     :playing(entry, since) => :playing(entry, now - since)
@@ -62,7 +64,7 @@ pub fn SavedPlayer.is_consistent(self) -> Bool {
 }
 
 pub fn restore(saved: SavedPlayer, seed: u64, now: MonotonicTime) -> Player {
-  require saved.is_consistent()
+  proved require saved.is_consistent()
 
   playback: Playback = match saved.playback {
     :stopped => :stopped
@@ -185,6 +187,18 @@ fn Player.next_shuffled(edit self) -> Size {
   @rng.shuffle(edit choices)
   choice = spacing.best_choice(@history, @queue.entries, choices)
   @queue.entries.find(choice) else panic("shuffle only chooses what's queued")
+}
+
+// Whether this is all that has to be kept of the player, as it is at this time.
+pub spec fn SavedPlayer.describes(self, player: Player, now: MonotonicTime) -> Bool {
+  identical(@queue, player.queue)
+    and identical(@history, player.history)
+    and @is_shuffled == player.is_shuffled
+    and match player.playback {
+      :stopped => @playback == :stopped
+      :playing(entry, since) => @playback == :playing(entry, now - since)
+      :paused(entry, elapsed) => @playback == :paused(entry, elapsed)
+    }
 }
 
 // Why this command has to be refused, or none if it has to be carried out.

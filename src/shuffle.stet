@@ -33,7 +33,12 @@ pub fn History.has_played(self, entry: Entry) -> Bool {
 }
 
 // Whether no entry with this id or a later one would count as played.
-pub fn History.is_before_id(self, id: Int) -> Bool { @played_up_to.all((_, newest) => newest < id) }
+pub fn History.is_before_id(self, id: Int) -> Bool {
+  claim result == every entry: Entry { entry.id < id or not @has_played(entry) }
+
+  prove every track, newest in @played_up_to { @has_played(Entry { id: newest, track, owner: "" }) }
+  @played_up_to.all((_, newest) => newest < id)
+}
 
 pub fn History.previous_artist(self) -> Artist? { @previous.map(track => catalog.artist_of(track)) }
 

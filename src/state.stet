@@ -39,6 +39,18 @@ pub fn new(folder: read DataFolder? = none) -> SharedState<Frozen<Jukebox>> {
 
 // A greeting gives out the run's first version, so that has to be saved like any change.
 fn resume(folder: DataFolder, seed: u64, min_version: Size) -> Jukebox {
+  // What couldn't be loaded is never overwritten.
+  claim before DataFolder.save(_, next) {
+    last DataFolder.load returned found
+      and if found is some(saved) {
+        identical(next.player, saved.player) and next.version > saved.version
+      }
+  }
+
+  claim before jukebox.restore(restored, _, _) {
+    last DataFolder.save(_, saved) returned _ and identical(saved, restored)
+  }
+
   loaded = folder.load() else jukebox.new(seed, 0).snapshot(Clock.monotonic())
   snapshot = loaded.for_next_run(min_version)
   if not snapshot.player.is_consistent() { fail Unusable.damaged }
@@ -56,6 +68,10 @@ pub fn run(commands: [Command], caller: Person?) -> List<Int> {
   }
 
   claim if succeeds { last Jukebox.run returned ids and ids == result }
+
+  // A list that's refused isn't saved or shared, and any other is.
+  claim before commit(_, _) { Jukebox.run never failed }
+  claim after Jukebox.run(_, _, _, _) returned _ { commit called }
 
   semaphore.with_permit(Lock, () => {
     now = catch_up()
@@ -125,6 +141,13 @@ fn catch_up() -> MonotonicTime {
 }
 
 fn commit(take draft: Jukebox, now: MonotonicTime) {
+  // With a folder, nothing is shared until all of it has been saved, in one piece.
+  claim storage.save_or_exit.calls.size <= 1
+  claim before share(next) {
+    Storage.is_on returned false
+      or (last storage.save_or_exit(saved) returned _ and saved.describes(next.value, now))
+  }
+
   if Storage.is_on() {
     storage.save_or_exit(draft.snapshot(now))
     PlayClock.note_save(now)

@@ -15,6 +15,10 @@ pub FolderStorage is Storage {
   fn is_on(self) -> Bool { @folder is not none }
 
   fn save(self, snapshot: Snapshot) -> Storage.save {
+    claim if result is :saved {
+      last DataFolder.save(_, saved) returned _ and identical(saved, snapshot)
+    }
+
     folder = @folder else panic("nothing is saved without a folder")
     folder.save(snapshot) catch e { return :failed(e) }
     :saved
@@ -24,6 +28,8 @@ pub FolderStorage is Storage {
 // Only returns once the snapshot is safe, which a shutdown waits for. After a failed save there's
 // no telling which snapshot a restart would find, so the server can't go on.
 pub fn save_or_exit(snapshot: Snapshot) {
+  claim last Storage.save(saved) returned :saved and identical(saved, snapshot)
+
   match tasks.uncanceled(forever, () => Storage.save(snapshot)) {
     :saved => return
     :failed(e) => Log.line("error: couldn't save {e}")
