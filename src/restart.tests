@@ -265,6 +265,21 @@ test "damaged data stops the server, and is left as it was" {
   })
 }
 
+test "the server doesn't start on a full disk, and leaves all of the folder's files alone" {
+  with_server(() => {
+    _ = send("a", "name ann\nadd t1\n")
+    write_file("var/music/notes", "milk")
+    send_sigterm()
+    set_disk_fault(:full)
+    next = run_other_server("var/music")
+    expect next.exit_code == 1 and next.stdout == "" and next.stderr.contains("var/music")
+
+    set_disk_fault(:ok)
+    start_again()
+    expect queued_ids() == "e1" and read_file("var/music/notes") == "milk"
+  })
+}
+
 test "a save that fails ends the server, and nobody is told of its change" {
   fault: scenarios.DiskFault = each(:full, :error)
   with_server(() => {
