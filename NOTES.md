@@ -61,3 +61,5 @@ None.
 - Every start saves its first version, so the server won't start on a full or read-only disk.
 - A folder that has other files, but no saved state, starts empty. Those files are left alone.
 - With `--data`, the clock stops when the server is told to stop, however long it then takes to exit.
+- Where open files are what limits connections, `--data` leaves room for fewer: 448 in place of 704
+  at `ulimit -n 1024`.

@@ -1,10 +1,13 @@
 # Office Music Queue
 
 A TCP control server for a simulated music player that coworkers share. It has a made-up catalog of
-60 tracks, one queue, a playback clock and a fair shuffle. Everything is kept in memory.
+60 tracks, one queue, a playback clock and a fair shuffle.
 
     stet build
-    tmp/main --listen 127.0.0.1:6600
+    tmp/main --listen 127.0.0.1:6600 --data data
+
+`--data FOLDER` keeps the queue and the player through a restart, as "Restarts" says below. Without
+it, everything is kept in memory and nothing is written.
 
 There's no sign-in, so listen only where everyone who can connect is trusted. To try it from bash:
 
@@ -34,10 +37,11 @@ are ignored. Its reply is any number of rows, and then `ok` or `error CODE: mess
 A track in the catalog is written like `t12`, and an entry in the queue like `e3`. An entry keeps its
 id when it's moved. Positions count from 1.
 
-Entry ids are short so that people can type them, and they start again from `e1` when a restart
-empties the queue. So an old id can name someone else's song: if ann adds `e1`, the server restarts,
-and bob adds a song, then ann's `remove e1` removes bob's. **A script that reconnects must read the
-queue again before it uses an entry id.**
+Entry ids are short so that people can type them. With `--data`, none is ever given out twice on one
+folder. Without it, they start again from `e1` when a restart empties the queue. Then an old id can
+name someone else's song: if ann adds `e1`, the server restarts, and bob adds a song, then ann's
+`remove e1` removes bob's. **Without `--data`, a script that reconnects must read the queue again
+before it uses an entry id.**
 
 | Command | What it does | Rows in the reply |
 |-|-|-|
@@ -69,8 +73,9 @@ send more. A blank line doesn't end it.
 A script that reconnects can pass the version in a wait's reply as `since`, and then misses nothing
 in the topics that that wait named. The version says nothing about other topics, and `since` only
 applies to those in its own wait. So wait for all your topics at once, or keep a version for each.
-Until there has been a reply, use the first connection's greeting. A restart empties the queue, and
-counts as a change to every topic. Each run's versions start from the time in microseconds.
+Until there has been a reply, use the first connection's greeting. A restart counts as a change to
+every topic, and without `--data` it empties the queue. Each run's versions start from the time in
+microseconds. With `--data`, they're above every earlier run's even if the date has been set back.
 
 **Shuffle** leaves the queue's order alone, and plays it in rounds. Each track plays once in a round,
 and one that's added joins the round under way. Of the tracks left in a round, those that haven't
@@ -87,6 +92,30 @@ connection may be silent for 10 minutes, unless it's waiting. A wait has no limi
 has closed its sending side, and so may be gone. Then it ends with no `changed` row after 10
 minutes, or sooner if enough newer waits of that kind begin to fill half the server's connections.
 
+## Restarts
+With `--data FOLDER`, the server carries on from where it was, whether it was stopped, killed or lost
+power. It creates the folder if need be, and a new or empty one starts empty. It keeps the queue and
+its ids, the player, and shuffle's round and turns, but not a connection's name or unfinished list.
+
+A change is on the disk before any caller learns of it, and a list is kept whole or not at all. The
+folder has one file, `state`, of under 200 KB, which each save replaces.
+
+**The clock** stands still while the server is down. After SIGTERM or Ctrl-C, a playing track goes on
+from where it was. Its place is also saved every 2 seconds, so a crash puts it back by at most 5,
+provided that the disk finishes a save within a second. A paused track keeps its exact place.
+
+**Failures.** If the folder can't be used, is in use by another server or holds damaged data, the
+server says why on standard error and exits with 1, without listening or changing what was saved. If
+a save fails, it says why and exits with 1 too. The caller gets no `ok`, and the next start has that
+change whole or not at all. Allow the server at least 256 open files (`ulimit -n`), or a crowd of
+callers can make a save fail.
+
+A save that a crash cuts short leaves `state` as it was, and at most a hidden file, which the next
+start removes. So a `state` that's shortened or altered is damage, which its CRC-32 shows. **Two kinds
+of damage can't be told from a save that was cut short.** If `state` has been deleted, the server
+starts empty, and if it has been replaced by an older copy, the server goes on from that. Either way,
+ids can be given out again.
+
 ## What's proved, and what's only tested
 The proofs run from a request that has been parsed to the answer that's about to be written as text.
 They cover the calls that return: that nothing panics or runs forever is only tested.
@@ -99,7 +128,7 @@ They cover the calls that return: that nothing panics or runs forever is only te
 - A list is handed over whole, and only after its `end`. Only the function that runs commands and
   the one that runs the clock can change the shared player.
 - `add`, `move`, `remove` and `clear` make just the edit that was asked for, and leave the other
-  entries as they were. No id is used twice until the server restarts.
+  entries as they were. No id is used twice in one run of the server.
 - No edit, or list of edits, changes the current track or its clock. Only a skip cuts a track short.
 
 Only tested: reading requests and passing each to the right function, keeping a list's commands in
@@ -144,9 +173,28 @@ Only tested:
 
 Only tested:
 - That a connection keeps its record of what it was told, starting from its greeting's version.
-- That a restart begins above the last run's versions. It needn't if the date has been set back.
+- That a restart without `--data` begins above the last run's versions. It needn't if the date has
+  been set back.
 - Waking a waiter, and that a request ends a wait while a blank line doesn't.
 - The limits on a half-closed wait. The script in slow/ tests the 10 minutes.
+
+**Restarts, with `--data`.** Proved:
+- The player that callers see is only changed once all of its new state has been saved, in one
+  durable save. A refused command or list is neither saved nor shown.
+- The bytes that are saved read back as an equal state, which isn't taken for damage.
+- A player that's restored from what it saved has the same queue, next id, place in the queue,
+  shuffle setting and record of what has played. So shuffle's rules go on from the same round and
+  turns. Its current track is the same, at the place that was saved, and every topic has a newer
+  version, whatever the date.
+- A start only finds nothing saved if the file is missing. It saves nothing unless loading succeeded,
+  and then saves the same player with a higher version, before it uses either.
+
+Only tested:
+- That a save survives a kill or a power loss, and that one that's cut short leaves the last. Power
+  losses are simulated.
+- That callers who act during a save take turns, and lose none of each other's changes.
+- When a playing track's place is saved, and that the clock stops at a shutdown.
+- Noticing damage, keeping a second server out, and the messages and exit codes.
 
 **Searching.** Proved: a search lists exactly the tracks whose search text contains each of the
 words as they've been simplified, once each and in the catalog's order.
@@ -158,7 +206,9 @@ Callers who act at once, the limits on lines, lists, names and silence, and shut
 tested. No rule rests on a check at run time.
 
 ## The code
-In src/, `main`, `talk`, `waiting` and `state` deal with sockets and the real clock, and `request` and
-`reply` with the protocol's text. The rules use no input or output: `jukebox` runs lists, `player` is
-the playback clock, `queue` has the edits, `shuffle` and `spacing` choose tracks, and `changes` keeps
-the versions. `fairness` has only proofs. NOTES.md has the rules.
+In src/, `main`, `talk`, `waiting`, `state` and `play_clock` deal with sockets and the real clock,
+`storage` and `data_folder` with the disk, and `request` and `reply` with the protocol's text. The
+rules use no input or output: `jukebox` runs lists and makes snapshots, `player` is the playback
+clock, `queue` has the edits, `shuffle` and `spacing` choose tracks, and `changes` keeps the versions.
+`fairness` has only proofs. saved/ is `stet accept`'s record of the saved types, and NOTES.md has the
+rules.
