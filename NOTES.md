@@ -1,7 +1,10 @@
 # Notes
 
 ## Open questions
-None.
+- Should a pick outrank rules 1 and 3? The ticket says that a pick plays on its owner's turn, but
+  names neither rule, so both are kept. If a pick would repeat a track early, or repeat an artist
+  when the turn allows another, shuffle plays its usual choice for that person, and the pick stays
+  for a later turn.
 
 ## Rules that must always hold
 1. Every queued track plays once before shuffle repeats any. That goes for each round, and for a
@@ -21,6 +24,8 @@ None.
     never survives in part.
 11. With `--data`, a restart never lets shuffle repeat a song early or take away my turn.
 12. On one folder, an entry id never comes to name another entry.
+13. Nobody has more than one pick, and a pick is always an entry of theirs that's in the queue.
+14. A pick never earns anyone an extra turn.
 
 ## Other rules
 - To a search, an accent is any combining mark, whether it arrives joined to its letter, as in é, or
@@ -42,7 +47,15 @@ None.
 - Removing my songs and adding them again doesn't make shuffle forget my last turn.
 - Someone who hasn't had a turn in the last 1000 tracks counts as new, and goes before the rest.
 - Someone who has run out of tracks sits out the rest of the round.
-- If shuffle has to repeat an artist at the start of a round, it picks another track if it can.
+- If shuffle has to repeat an artist at the start of a round, it chooses another track if it can,
+  unless the one that has just played is the pick for that turn.
+- Shuffle decides whose turn it is, and looks ahead, as if nobody had a pick. So a pick wins no tie,
+  and the song before it isn't chosen to suit it.
+- A pick is of one entry. It stays if another copy of its song starts, though under shuffle it then
+  waits for the next round. If it starts first, that's the song's play in this round for everyone.
+- Picking the current entry is for the next time that it starts. Ending a pause isn't a start.
+- Moving a pick isn't a change to `shuffle`. Nor is a list that leaves the picks as they were, even
+  if it makes one and then plays it.
 - With shuffle off, play goes on from the current entry's place, even if it has been moved. If it has
   been removed, play goes on from where it was.
 - `play` while playing, and `pause` while paused or stopped, succeed and change nothing.
