@@ -18,10 +18,27 @@ pub fn queued_ids() -> Text {
   rows.lines().filter_map(row => row.split('\t').get(2)).join(" ")
 }
 
+// The ids of the picks, as in "e3 e5".
+pub fn picked_ids() -> Text {
+  rows = send("observer", "picks\n")
+  expect rows.ends_with("ok\n")
+  rows.lines().filter_map(row => row.split('\t').get(1)).join(" ")
+}
+
+// Queues six artists' tracks: e1 to e3 for ann, and e4 to e6 for bob.
+pub fn add_three_each() {
+  _ = send("a", "name ann\nlist\nadd t1\nadd t6\nadd t11\nend\n")
+  _ = send("b", "name bob\nlist\nadd t16\nadd t21\nadd t26\nend\n")
+}
+
 // One row of the status, without its label.
 pub fn status(label: Str) -> Text? {
   rows = send("observer", "status\n")
   Text(try rows.lines().filter_map(row => row.strip_prefix("{label}\t")).first())
+}
+
+pub fn current_id() -> Text {
+  (status("current") else panic("the player stopped")).cut('\t').0
 }
 
 pub fn version_in(reply: Str) -> Int {

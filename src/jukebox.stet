@@ -22,7 +22,8 @@ spec fn differs(topic: Topic, before: Player, after: Player) -> Bool {
   match topic {
     :queue => before.queue.entries != after.queue.entries
     :player => before.playback != after.playback
-    :shuffle => before.is_shuffled != after.is_shuffled
+    :shuffle =>
+      before.is_shuffled != after.is_shuffled or before.queue.picked_ids != after.queue.picked_ids
   }
 }
 
@@ -111,7 +112,8 @@ fn Jukebox.commit(edit self, take draft: Player) {
   var topics = List<Topic>()
   if draft.queue.entries != @player.queue.entries { topics.push(:queue) }
   if draft.playback != @player.playback { topics.push(:player) }
-  if draft.is_shuffled != @player.is_shuffled { topics.push(:shuffle) }
+  have_picks_changed = draft.queue.picked_ids != @player.queue.picked_ids
+  if draft.is_shuffled != @player.is_shuffled or have_picks_changed { topics.push(:shuffle) }
   @log.record(topics)
   @player = draft
 }

@@ -17,6 +17,7 @@ type Model {
   plays: List<Entry> = [],   // all that has ever started
   round_start: Int = 0,      // where in `plays` this round began
   added_at: List<Int> = [],  // how many had started when each entry was added
+  picks: Map<Person, Int> = Map(),
 }
 
 fn Model.entries(self) -> List<Entry> {
@@ -47,7 +48,10 @@ fn Model.change(edit self, change: Edit, caller: Person) -> Bool {
       @added_at.push(@plays.size)
       @insert(Entry { id: @added_count, track, owner: caller }, position else entries.size)
     }
-    :remove(id) => _ = @slots.remove(@slot_of(id) else return false)
+    :remove(id) => {
+      _ = @slots.remove(@slot_of(id) else return false)
+      @picks.retain((_, picked) => picked != id)
+    }
     :move(id, position) => {
       entry = entries.first_where(each_entry => each_entry.id == id) else return false
       if (entries.get(position) else return false) == entry { return true }
@@ -55,7 +59,14 @@ fn Model.change(edit self, change: Edit, caller: Person) -> Bool {
       @insert(entry, position)
       if @current == entry { @mark_after(id) }
     }
-    :clear => @slots = [:mark]
+    :clear => {
+      @slots = [:mark]
+      @picks.clear()
+    }
+    :pick(id) => {
+      entry = entries.first_where(each_entry => each_entry.id == id) else return false
+      @picks[entry.owner] = id
+    }
   }
 
   true
@@ -82,6 +93,7 @@ fn Model.start_next(edit self, chosen: Entry?) {
   @current = entry
   @seconds_left = catalog.track(entry.track).length.seconds()
   @plays.push(entry)
+  @picks.retain((_, picked) => picked != entry.id)
   @mark_after(entry.id)
 }
 
@@ -136,6 +148,7 @@ fn Model.run(edit self, command: Command, caller: Person, chosen: Entry?) -> Boo
 
 fn Model.expect_same(self, real: Player, now: MonotonicTime) {
   expect real.queue.entries == @entries() and real.is_shuffled == @is_shuffled
+  expect real.queue.picks() == @entries().filter(entry => @picks.get(entry.owner) == entry.id)
   expect real.playback.current() == @current
   expect (real.playback is :paused(_, _)) == @is_paused
   if real.playback.ends_at() is some(end) { expect end - now == 1s * @seconds_left }
@@ -146,7 +159,7 @@ fn random_command(edit rng: random.Rng, model: Model) -> Command {
   id = if rng.chance(0.9) and rng.choice(entries) is some(entry) { entry.id } else { 99 }
   position = rng.below(entries.size + 2)
   track = [1, 2, 3, 6, 7, 56, 57, 58][rng.below(8)]
-  match rng.below(32) {
+  match rng.below(38) {
     0..=4 => :change_queue(:add(track, none))
     5..=8 => :change_queue(:add(track, position))
     9..=12 => :change_queue(:remove(id))
@@ -156,6 +169,7 @@ fn random_command(edit rng: random.Rng, model: Model) -> Command {
     23 => :pause
     24..=27 => :skip(none)
     28 => :skip(id)
+    29..=34 => :change_queue(:pick(id))
     else => :set_shuffle(rng.chance(0.6))
   }
 }
@@ -198,6 +212,7 @@ test "the jukebox agrees with a plain model, and a wait misses no change" (seed:
   var watcher = changes.new_watcher(0), untold = Set<Topic>()
   for _ in 0..200 {
     before = real.player
+    earlier_picks = model.picks
     if rng.chance(0.8) {
       commands = List.filled_by(rng.between(1, 3), _ => random_command(edit rng, model))
       run_both(edit real, edit model, commands, ["ann", "bob", "cat"][rng.below(3)], now)
@@ -210,6 +225,7 @@ test "the jukebox agrees with a plain model, and a wait misses no change" (seed:
     if before.queue.entries != real.player.queue.entries { untold.add(:queue) }
     if before.playback != real.player.playback { untold.add(:player) }
     if before.is_shuffled != real.player.is_shuffled { untold.add(:shuffle) }
+    if earlier_picks != model.picks { untold.add(:shuffle) }
 
     topics = Topic.all.filter(_ => rng.chance(0.3))
     expect watcher.take_news(real.log, topics).topics == topics.filter(topic => untold.has(topic))

@@ -2,7 +2,10 @@
 // race can be repeated.
 import tasks
 import server/scenarios { checkpoint, close, kill, send_sigterm, start, wait, write_bytes }
-import ./callers { current_version, is_closed, queued_ids, receive, send, status, version_in }
+import ./callers {
+  add_three_each, current_id, current_version, is_closed, picked_ids, queued_ids, receive, send,
+  status, version_in,
+}
 import ./changes { Topic }
 
 with scenarios
@@ -149,6 +152,7 @@ test "no part of a list is run if it's canceled, cut off or malformed" {
     ("lsit\nclear\nend\n", "error bad-request: unknown command\n"),
     ("list\nclear\nadd t0\nclear\nend\n", "error bad-request: a track is t1 to t60\n"),
     ("list\nclear\nlist\nend\n", "error bad-request: that command can't be in a list\n"),
+    ("list\nclear\npicks\nend\n", "error bad-request: that command can't be in a list\n"),
     ("end\nclear\n", "error bad-request: no list has begun\n"),
   )
   with_server(() => {
@@ -439,6 +443,76 @@ test "Zoë and Zoe are two people, each with a turn of their own" {
     }
 
     expect owners.join(" ") == "zoë zoe zoë zoe zoë zoe zoë zoe"
+  })
+}
+
+test "each person's latest pick is listed, in the queue's order" {
+  with_server(() => {
+    add_three_each()
+    expect send("c", "pick e5\npick e1\npick e3\n") == "ok\nok\nok\n"
+    expect send("c", "picks\n") == "pick\te3\tann\npick\te5\tbob\nok\n"
+    expect queued_ids() == "e1 e2 e3 e4 e5 e6"
+    expect send("c", "move e5 1\npicks\n") == "ok\npick\te5\tbob\npick\te3\tann\nok\n"
+  })
+}
+
+test "with shuffle off, a pick is kept until play reaches it" {
+  with_server(() => {
+    add_three_each()
+    expect send("a", "pick e3\nplay\n") == "ok\nok\n" and current_id() == "e1"
+    expect send("a", "skip\n") == "ok\n" and current_id() == "e2" and picked_ids() == "e3"
+    expect send("a", "skip\n") == "ok\n" and current_id() == "e3" and picked_ids() == ""
+  })
+}
+
+test "a pick leaves the queue with its entry, and a failed list makes none" {
+  with_server(() => {
+    add_three_each()
+    expect send("a", "pick e2\npick e5\nremove e2\n") == "ok\nok\nok\n" and picked_ids() == "e5"
+    expect send("a", "pick e2\n") == "error no-such-entry: that entry isn't in the queue\n"
+    expect send("a", "list\npick e6\nremove e9\nend\n")
+      == "error no-such-entry: command 2: that entry isn't in the queue\n"
+    expect picked_ids() == "e5"
+    expect send("a", "clear\npicks\n") == "ok\nok\n"
+  })
+}
+
+test "a pick wakes a waiter, and picking it again changes nothing" {
+  with_server(() => {
+    add_three_each()
+    first = current_version()
+    expect send("w", "wait shuffle\n") == ""
+    expect send("c", "pick e2\n") == "ok\n"
+    expect receive("w") == "changed\tshuffle\nversion\t{first + 1}\nok\n"
+    expect send("c", "pick e2\n") == "ok\n" and current_version() == first + 1
+  })
+}
+
+test "replacing or ending a pick is a change to shuffle, and keeping it isn't" {
+  (request, topics) = each(
+    ("pick e2", "shuffle"),
+    ("play", "player shuffle"),
+    ("remove e1", "queue shuffle"),
+    ("clear", "queue shuffle"),
+    ("move e1 6", "queue"),
+    ("remove e2", "queue"),
+    ("pick e1", ""),
+    ("list\npick e2\npick e1\nend", ""),
+  )
+  with_server(() => {
+    add_three_each()
+    _ = send("a", "pick e1\npick e5\n")
+    rows = send("w", "{request}\nwait\nping\n")
+    expect rows.lines().filter_map(row => row.strip_prefix("changed\t")).join(" ") == topics
+  })
+}
+
+test "callers who pick and remove at once leave one pick, which is in the queue" {
+  with_server(() => {
+    add_three_each()
+    requests = ["pick e1\n", "pick e2\n", "pick e5\n", "remove e5\n"]
+    _ = simulate(only: [], () => tasks.map_index(4, i => send("caller-{i}", requests[i])))
+    expect picked_ids() is "e1" | "e2"
   })
 }
 

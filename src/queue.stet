@@ -17,12 +17,14 @@ pub type Edit =
   | remove(id: Int)
   | move(id: Int, position: Size)
   | clear
+  | pick(id: Int)
 
 pub type Queue {
   pub readonly entries: List<Entry> = [],
   pub readonly next_id: Int = 1,
   pub readonly started_id: Int? = none,  // the entry that was started last
   resume_at: Size = 0,  // the position after that entry, or where it was if it has been removed
+  pub readonly picked_ids: Set<Int> = Set(),  // what people want shuffle to play on their turns
 }
   claim @resume_at <= @entries.size
   claim @entries.size <= max_entries
@@ -37,6 +39,17 @@ pub type Queue {
   claim @started_id is none or (@started_id is some(id) and id < @next_id)
   claim every i, entry in @entries {
     if @started_id == entry.id { @resume_at == i + 1 }
+  }
+
+  // A pick is always in the queue, and nobody has two.
+  // allow(slow-guard): as above.
+  claim every id in @picked_ids { @entries.any(entry => entry.id == id) }
+
+  // allow(slow-guard): as above.
+  claim every a in @entries {
+    every b in @entries {
+      if @picked_ids.has(a.id) and @picked_ids.has(b.id) and a.owner == b.owner { a.id == b.id }
+    }
   }
 
   // No id is used again, since `add` takes `next_id`.
@@ -55,10 +68,18 @@ pub fn Queue.next_in_order(self) -> Size {
   if @resume_at < @entries.size { @resume_at } else { 0 }
 }
 
+// Everyone's picks, in the queue's order.
+pub fn Queue.picks(self) -> List<Entry> { @entries.filter(entry => @picked_ids.has(entry.id)) }
+
+pub fn Queue.pick_of(self, person: Person) -> Entry? {
+  @entries.first_where(entry => @picked_ids.has(entry.id) and entry.owner == person)
+}
+
 // Notes that the entry at this position is starting to play, and returns it.
 pub fn Queue.start(edit self, position: Size) -> Entry {
   @started_id = @entries[position].id
   @resume_at = position + 1
+  @picked_ids.swap_remove(@entries[position].id)
   @entries[position]
 }
 
@@ -76,6 +97,7 @@ pub fn Queue.apply(edit self, change: Edit, caller: Person?) -> Int? fails Refus
       :add(_, _) => result is some(id) and others(@entries, id) == old @entries
       :remove(id) | :move(id, _) => others(@entries, id) == others(old @entries, id)
       :clear => true
+      :pick(_) => @entries == old @entries
     }
   }
 
@@ -89,7 +111,9 @@ pub fn Queue.apply(edit self, change: Edit, caller: Person?) -> Int? fails Refus
     :clear => {
       @entries.clear()
       @resume_at = 0
+      @picked_ids.clear()
     }
+    :pick(id) => @pick(id)
   }
 
   none
@@ -118,6 +142,7 @@ fn Queue.remove(edit self, id: Int) fails Refusal {
 
   position = @position_of(id) else fail Refusal.no_such_entry
   _ = @entries.remove(position)
+  @picked_ids.swap_remove(id)
   if position < @resume_at { @resume_at -= 1 }
 }
 
@@ -146,6 +171,12 @@ fn Queue.move(edit self, id: Int, position: Size) fails Refusal {
   }
 }
 
+fn Queue.pick(edit self, id: Int) fails Refusal {
+  position = @position_of(id) else fail Refusal.no_such_entry
+  if @pick_of(@entries[position].owner) is some(earlier) { @picked_ids.swap_remove(earlier.id) }
+  @picked_ids.add(id)
+}
+
 fn Queue.position_of(self, id: Int) -> Size? { @entries.find_where(entry => entry.id == id) }
 
 // Why this edit has to be refused, or none if it has to be made.
@@ -154,7 +185,8 @@ pub spec fn Queue.refusal(self, change: Edit, caller: Person?) -> Refusal? {
     :add(_, _) if caller is none => :no_name
     :add(_, _) if @entries.size == 1000 => :queue_full
     :add(_, some(position)) if position > @entries.size => :no_such_position
-    :remove(id) | :move(id, _) if @entries.all(entry => entry.id != id) => :no_such_entry
+    :remove(id) | :move(id, _) | :pick(id) if @entries.all(entry => entry.id != id) =>
+      :no_such_entry
     :move(_, position) if position >= @entries.size => :no_such_position
     else => none
   }
@@ -185,6 +217,7 @@ pub spec fn Queue.is_after(
       and before.entries.has(moved)
       and others(@entries, id) == others(before.entries, id)
     :clear => @entries.is_empty()
+    :pick(_) => identical(self, Queue { ..before, picked_ids: @picked_ids })
   }
 }
 

@@ -22,6 +22,8 @@ expect ids_after(:move(3, 0)) == [3, 1, 2]
 expect ids_after(:move(2, 1)) == [1, 2, 3]
 expect ids_after(:move(2, 3)) fails Refusal.no_such_position
 expect ids_after(:clear).is_empty()
+expect ids_after(:pick(3)) == [1, 2, 3]
+expect ids_after(:pick(4)) fails Refusal.no_such_entry
 
 test "an id isn't used again, even after a clear" {
   var queue = queue_of(2)

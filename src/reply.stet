@@ -18,6 +18,10 @@ pub fn entries(queued: [Entry]) -> Text {
   ok(List.filled_by(queued.size, i => "entry\t{i + 1}\t{entry_fields(queued[i])}"))
 }
 
+pub fn picks(picked: [Entry]) -> Text {
+  ok(picked.map(entry => "pick\te{entry.id}\t{entry.owner}"))
+}
+
 pub fn status(jukebox: Jukebox, now: MonotonicTime) -> Text {
   playback: List<Text> = match jukebox.player.playback {
     :stopped => ["state\tstopped"]

@@ -12,6 +12,7 @@ pub type Request =
   | search(words: List<Text>)
   | name(Person)
   | show_queue
+  | show_picks
   | status
   | command(Command)
   | begin_list
@@ -37,6 +38,8 @@ table Verb | usage: Str {
   pause    | "pause"
   skip     | "skip [ENTRY]"
   shuffle  | "shuffle on|off"
+  pick     | "pick ENTRY"
+  picks    | "picks"
   list     | "list"
   end      | "end"
   cancel   | "cancel"
@@ -71,6 +74,8 @@ fn parse_arguments(verb: Verb, arguments: [Str]) -> Request? {
     (:skip, [entry]) => :command(:skip(parse_entry(entry)))
     (:shuffle, ["on"]) => :command(:set_shuffle(true))
     (:shuffle, ["off"]) => :command(:set_shuffle(false))
+    (:pick, [entry]) => edit_request(:pick(parse_entry(entry)))
+    (:picks, []) => :show_picks
     (:list, []) => :begin_list
     (:end, []) => :end_list
     (:cancel, []) => :cancel_list

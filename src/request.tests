@@ -9,6 +9,8 @@ expect parse([0xff]) fails BadRequest { message: "a line has to be UTF-8" }
 expect parse("add t60") == :command(:change_queue(:add(60, none)))
 expect parse("add t1 1") == :command(:change_queue(:add(1, 0)))
 expect parse("move e7 3") == :command(:change_queue(:move(7, 2)))
+expect parse("pick") fails BadRequest { message: "usage: pick ENTRY" }
+expect parse("picks e1") fails BadRequest { message: "usage: picks" }
 expect parse("wait") == :wait(Topic.all.map(topic => topic), none)
 expect parse("wait player queue player since 7") == :wait([:queue, :player], 7)
 expect parse("wait since") fails BadRequest { .. }
@@ -24,6 +26,7 @@ test "a number that's out of range, or of the wrong kind, is rejected" {
     "add t1 0",
     "move e1 -1",
     "remove t1",
+    "pick t1",
     "remove e9223372036854775808",
     "move e1 9223372036854775807",
   )
@@ -61,6 +64,7 @@ fn line_for(command: Command) -> Text {
     :change_queue(:remove(id)) => "remove e{id}"
     :change_queue(:move(id, position)) => "move e{id} {position + 1}"
     :change_queue(:clear) => "clear"
+    :change_queue(:pick(id)) => "pick e{id}"
     :play => "play"
     :pause => "pause"
     :skip(none) => "skip"

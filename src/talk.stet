@@ -52,6 +52,7 @@ fn answer_requests(edit connection: Connection) {
         reply.ok()
       }
       :show_queue => state.look((shared, _) => reply.entries(shared.player.queue.entries))
+      :show_picks => state.look((shared, _) => reply.picks(shared.player.queue.picks()))
       :status => state.look(reply.status)
       :command(command) => run_one(command, caller)
       :begin_list => run_list(edit connection, caller)
