@@ -123,6 +123,14 @@ fn Model.expect_fair(self, chosen: Entry) {
   if @plays.last() is some(last) and is_same_artist(last, chosen) {
     expect rivals.all(entry => entry.owner != chosen.owner or is_same_artist(last, entry))
   }
+
+  // If its owner's pick was due, that was only passed over to keep an artist from playing twice.
+  if rivals.first_where(entry => @picks.get(chosen.owner) == entry.id) is some(pick)
+      and pick != chosen {
+    expect @plays.last() is some(last)
+      and is_same_artist(last, pick)
+      and not is_same_artist(last, chosen)
+  }
 }
 
 fn is_same_artist(a: Entry, b: Entry) -> Bool { (a.track - 1) / 5 == (b.track - 1) / 5 }

@@ -456,6 +456,38 @@ test "each person's latest pick is listed, in the queue's order" {
   })
 }
 
+test "shuffle plays each person's pick on their turn" {
+  with_server(() => {
+    add_three_each()
+    expect send("a", "pick e3\npick e5\nshuffle on\nplay\n") == "ok\n".repeat(4)
+    first = current_id()
+    expect send("a", "skip\n") == "ok\n"
+    expect [first, current_id()].sorted() == ["e3", "e5"] and picked_ids() == ""
+  })
+}
+
+test "a pick waits for its owner's turn" {
+  with_server(() => {
+    add_three_each()
+    expect send("a", "play\nshuffle on\npick e3\n") == "ok\nok\nok\n" and current_id() == "e1"
+    expect send("a", "skip\n") == "ok\n" and picked_ids() == "e3"
+    expect current_id() is "e4" | "e5" | "e6"
+    expect send("a", "skip\n") == "ok\n" and current_id() == "e3"
+  })
+}
+
+test "a pick that starts as a track ends wakes a waiter" {
+  with_server(() => {
+    add_three_each()
+    _ = send("a", "play\nshuffle on\npick e6\n")
+    version = current_version()
+    expect write_bytes("w", "", 1s).bytes() == "music-queue\t{version}\n"
+    expect write_bytes("w", "wait shuffle\n", 4m).bytes()
+      == "changed\tshuffle\nversion\t{version + 1}\nok\n"
+    expect current_id() == "e6" and picked_ids() == ""
+  })
+}
+
 test "with shuffle off, a pick is kept until play reaches it" {
   with_server(() => {
     add_three_each()

@@ -182,11 +182,18 @@ fn Player.start_next(edit self, now: MonotonicTime) {
   @playback = if @playback is :paused(_, _) { :paused(entry, 0s) } else { :playing(entry, now) }
 }
 
+// The turn is settled before any pick is looked at, so a pick can't win one.
 fn Player.next_shuffled(edit self) -> Size {
   var choices = @history.choices(@queue.entries)
   @rng.shuffle(edit choices)
-  choice = spacing.best_choice(@history, @queue.entries, choices)
-  @queue.entries.find(choice) else panic("shuffle only chooses what's queued")
+  usual = spacing.best_choice(@history, @queue.entries, choices)
+  @queue.entries.find(@pick_in_place_of(usual)) else panic("shuffle only chooses what's queued")
+}
+
+// Its owner's pick, or else `usual` itself. A pick that would break a rule of shuffle has to wait.
+fn Player.pick_in_place_of(self, usual: Entry) -> Entry {
+  pick = @queue.pick_of(usual.owner) else return usual
+  if @history.fair_entries(@queue.entries).has(pick) { pick } else { usual }
 }
 
 // Whether this is all that has to be kept of the player, as it is at this time.

@@ -151,3 +151,83 @@ test "a new queue plays through before any repeat, though the last queue had its
 
   expect played.sorted() == [1, 6, 11]
 }
+
+// The first `played_count` of these have started in order, and then shuffle has been switched on.
+fn shuffled_after(songs: [(Str, Int)], played_count: Int, seed: u64) -> Player {
+  var player = new(seed)
+  for (owner, track) in songs {
+    _ = player.apply(:change_queue(:add(track, none)), owner, at(0s))
+  }
+
+  for i in 0..played_count {
+    player.run(if i == 0 { :play } else { :skip(none) })
+  }
+
+  player.run(:set_shuffle(true))
+  player
+}
+
+fn Player.next_ids(edit self, count: Int) -> List<Int> {
+  List.filled_by(count, _ => {
+    @start_next(at(0s))
+    @current_id() else panic("the player stopped")
+  })
+}
+
+test "a pick that has played in this round waits for the next" (seed: u64) {
+  var player = shuffled_after([("ann", 1), ("ann", 6), ("ann", 11), ("ann", 16)], 2, seed)
+  player.run(:change_queue(:pick(1)))
+  expect player.next_ids(3) is [3, 4, 1] | [4, 3, 1]
+}
+
+test "a pick that's a repeat waits for a song that hasn't played" (seed: u64) {
+  var player = shuffled_after([("ann", 1), ("ann", 6), ("ann", 11)], 4, seed)
+  player.run(:change_queue(:pick(3)))
+  player.run(:change_queue(:add(16, none)))
+  expect player.next_ids(3) == [4, 3, 2]
+}
+
+test "a pick by the artist who has just played waits, if the turn allows another" (seed: u64) {
+  var player = shuffled_after([("ann", 1), ("bob", 2), ("bob", 6), ("bob", 11)], 1, seed)
+  player.run(:change_queue(:pick(2)))
+  expect player.next_ids(2) is [3 | 4, 2]
+}
+
+test "a pick plays if the turn has to repeat its artist, even if it closed the last round" (
+  seed: u64,
+) {
+  var player = shuffled_after([("ann", 1), ("ann", 2), ("ann", 3)], each(1, 3), seed)
+  player.run(:change_queue(:pick(3)))
+  expect player.next_ids(1) == [3]
+}
+
+test "a pick outlasts the start of another copy of its song" (seed: u64) {
+  var player = shuffled_after([("ann", 1), ("ann", 6), ("bob", 6)], 1, seed)
+  player.run(:change_queue(:pick(2)))
+  expect player.next_ids(1) == [3] and player.queue.pick_of("ann")?.id == 2
+}
+
+test "picking the current entry leaves it playing, and lasts until it starts again" {
+  var player = playing_jingles()
+  player.run(:change_queue(:pick(1)), 1s)
+  player.run(:pause, 1s)
+  player.run(:play, 1s)
+  expect player.playback.ends_at() == at(2s)
+  player.catch_up(at(34s))
+  expect player.queue.pick_of("ann")?.id == 1
+  player.catch_up(at(35s))
+  expect player.queue.picks().is_empty()
+}
+
+test "picks never change whose turn it is, even among people who have waited as long" (seed: u64) {
+  var rng = random.new(seed)
+  songs = List.filled_by(12, _ => (["ann", "bob", "cat", "dan"][rng.below(4)], rng.between(1, 15)))
+  var plain = shuffled_after(songs, each(0, 1, 3, 11, 12, 15), seed)
+  var picky = copy plain
+  for _ in 0..3 { picky.run(:change_queue(:pick(rng.between(1, 12)))) }
+  picked_ids = picky.queue.picked_ids
+
+  (usual, id) = (plain.next_ids(1)[0], picky.next_ids(1)[0])
+  expect songs[id - 1].0 == songs[usual - 1].0
+  expect id == usual or picked_ids.has(id)
+}

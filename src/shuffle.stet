@@ -87,22 +87,26 @@ fn History.due(self, queued: [Entry]) -> List<Entry> {
   if new_entries.is_empty() { left } else { new_entries }
 }
 
-// The entries that shuffle may play next. Each rule only narrows what the one before it left.
+// The entries that shuffle chooses among, when it's left to itself.
 pub fn History.choices(self, queued: [Entry]) -> List<Entry> {
   claim result.is_empty() == queued.is_empty()
   claim every choice in result { @is_fair(queued, choice) }
 
+  // A new round shouldn't open with the very track that closed the last.
+  var fair = @fair_entries(queued)
+  if fair.any(entry => @previous != entry.track) { fair.retain(entry => @previous != entry.track) }
+  fair
+}
+
+// The entries that shuffle may play next. Each rule only narrows what the one before it left.
+pub fn History.fair_entries(self, queued: [Entry]) -> List<Entry> {
   due = @due(queued)
   longest_waiting = due.min_by(entry => @last_turn(entry.owner)) else return []
   turn = @last_turn(longest_waiting.owner)
   in_turn = due.filter(entry => @last_turn(entry.owner) == turn)
 
   other_artists = in_turn.filter(entry => @previous_artist() != catalog.artist_of(entry.track))
-  if not other_artists.is_empty() { return other_artists }
-
-  // A new round shouldn't open with the very track that closed the last.
-  other_tracks = in_turn.filter(entry => @previous != entry.track)
-  if other_tracks.is_empty() { in_turn } else { other_tracks }
+  if other_artists.is_empty() { in_turn } else { other_artists }
 }
 
 // Whether `choice` may play next, as the people who queued the other entries would see it.
