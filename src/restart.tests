@@ -1,10 +1,14 @@
 // These tests run the real main with `--data`, on a simulated network, clock and disk.
+import codec
 import tasks
 import server/scenarios {
   checkpoint, close, kill, move_clock, power_loss, read_file, read_file_bytes, run_command,
   send_sigterm, set_disk_fault, start, wait, write_bytes, write_file,
 }
-import ./callers { current_version, queued_ids, receive, send, status, version_in }
+import ./callers {
+  add_three_each, current_id, current_version, picked_ids, queued_ids, receive, send, status,
+  version_in,
+}
 import ./main
 
 with scenarios
@@ -132,6 +136,35 @@ test "shuffle keeps its round and its turns through restarts" {
     }
 
     expect Set.of(played.map(play => play.2)).size == 4
+  })
+}
+
+test "a pick is kept through a restart, and so is its end" {
+  how = each(Stop.all)
+  with_server(() => {
+    add_three_each()
+    expect send("a", "play\nshuffle on\npick e6\n") == "ok\nok\nok\n"
+    restart(how)
+    expect send("a", "picks\n") == "pick\te6\tbob\nok\n"
+    expect send("a", "skip\n") == "ok\n" and current_id() == "e6"
+    restart(how)
+    expect picked_ids() == ""
+  })
+}
+
+// The last server that had no picks saved this, after `add_three_each`, `play`, `pause` and
+// `shuffle on`.
+const state_before_picks =
+  "gubome8erjGEmWhkBoRnTGaMrstm7oQLPPWj48+r7QcBAaYDARfYXbO5AQFDYW5uBgJDYW5uCwNDYW5uEARDYm9i"
+    + "FQVDYm9iGBoGQ2JvYsLSnYMBF9hds7kBAUNhbm4AhXMRMDEJx4bfGfIBYkNhbm4BYgEGAWEBAQj+WvA="
+
+test "a folder that was saved before there were picks opens with none" {
+  with_server(() => {
+    send_sigterm()
+    write_file("var/music/state", codec.from_base64(state_before_picks) else panic("it's base64"))
+    start_again()
+    expect queued_ids() == "e1 e2 e3 e4 e5 e6" and current_id() == "e1" and picked_ids() == ""
+    expect send("a", "list\npick e3\npick e6\nskip\nend\n") == "ok\n" and current_id() == "e6"
   })
 }
 

@@ -94,9 +94,11 @@ def largest_state_is_kept(folder):
             caller.ask(f"name {i:064}")
             caller.ask(f"add t{i % 60 + 1}")
         caller.ask("list\nshuffle on\nplay\npause\n" + "skip\n" * 1997 + "end")
+        caller.ask("list\n" + "".join(f"pick e{i + 1}\n" for i in range(1000)) + "end")
         before = caller.ask("queue"), caller.ask("status")[:-1]
     with running(folder):
         assert (Caller().ask("queue"), Caller().ask("status")[:-1]) == before
+        assert Caller().ask("picks") == [["pick", f"e{i + 1}", f"{i:064}"] for i in range(1000)]
     assert os.path.getsize(f"{folder}/state") < 150_000
 
 

@@ -61,11 +61,19 @@ fn largest_requests(port: net.Port) {
   check(ask(client, "add t1\n"), "error queue-full: the queue holds at most 1000 entries\n")
   if ask(client, "queue\n").lines().size != 1001 { panic("the queue isn't all there") }
   if ask(client, "search{" e".repeat(509)}\n").lines().size < 2 { panic("nothing was found") }
-  for command in ["move e1002 1\nmove e1002 1000\n", "skip\nskip\n"] {
-    began = Clock.monotonic()
-    check(ask(client, "list\n{command.repeat(1000)}end\n"), "ok\n")
-    Log.line("the longest list took {Clock.monotonic() - began}")
-  }
+  time_list(client, "moves", "move e1002 1\nmove e1002 1000\n".repeat(1000))
+  time_list(client, "skips", "skip\n".repeat(2000))
+
+  time_list(client, "picks", List.filled_by(1000, i => "pick e{i + 3}\n").join("").repeat(2))
+  rows = List.filled_by(1000, i => "pick\te{i + 3}\t{i.zero_pad(64)}\n")
+  check(ask(client, "picks\n"), "{rows.join("")}ok\n")
+  time_list(client, "skips through picks", "skip\n".repeat(2000))
+}
+
+fn time_list(client: net.Conn, label: Str, commands: Str) {
+  began = Clock.monotonic()
+  check(ask(client, "list\n{commands}end\n"), "ok\n")
+  Log.line("the longest list of {label} took {Clock.monotonic() - began}")
 }
 
 // Sends a request and then closes the sending side, as `echo wait | nc -N` does.
