@@ -171,6 +171,14 @@ fn Player.skip(edit self, only_id: Int?, now: MonotonicTime) {
 fn Player.start_next(edit self, now: MonotonicTime) {
   claim @has_moved_on(old self, now)
 
+  // A pick never earns a turn. It only takes the place of a song of its owner's.
+  claim if @is_shuffled and @playback.current() is some(entry) {
+    usual_choice.calls.size == 1
+      and last usual_choice returned usual
+      and entry.owner == usual.owner
+      and (entry == usual or (old @queue).picked_ids.has(entry.id))
+  }
+
   if @queue.entries.is_empty() {
     @playback = :stopped
     return
@@ -182,12 +190,18 @@ fn Player.start_next(edit self, now: MonotonicTime) {
   @playback = if @playback is :paused(_, _) { :paused(entry, 0s) } else { :playing(entry, now) }
 }
 
-// The turn is settled before any pick is looked at, so a pick can't win one.
 fn Player.next_shuffled(edit self) -> Size {
-  var choices = @history.choices(@queue.entries)
-  @rng.shuffle(edit choices)
-  usual = spacing.best_choice(@history, @queue.entries, choices)
+  usual = usual_choice(@history, @queue.entries, edit @rng)
   @queue.entries.find(@pick_in_place_of(usual)) else panic("shuffle only chooses what's queued")
+}
+
+// What shuffle would play if nobody had a pick. This settles whose turn it is.
+fn usual_choice(history: History, queued: [Entry], edit rng: random.Rng) -> Entry {
+  claim history.is_fair(queued, result)
+
+  var choices = history.choices(queued)
+  rng.shuffle(edit choices)
+  spacing.best_choice(history, queued, choices)
 }
 
 // Its owner's pick, or else `usual` itself. A pick that would break a rule of shuffle has to wait.
@@ -258,10 +272,21 @@ spec fn Player.has_moved_on(self, before: Player, now: MonotonicTime) -> Bool {
     and @history.is_after(before.history, queued, entry)
     and @is_shuffled == before.is_shuffled
     and if before.is_shuffled {
-      before.history.is_fair(queued, entry)
+      before.history.is_fair(queued, entry) and before.honors_pick(entry)
     } else {
       before.is_next_in_order(entry)
     }
+}
+
+// Whether this entry is its owner's pick, if they have one that shuffle's rules allow.
+spec fn Player.honors_pick(self, next: Entry) -> Bool {
+  every pick in @queue.entries {
+    if @queue.picked_ids.has(pick.id)
+        and pick.owner == next.owner
+        and @history.is_fair(@queue.entries, pick) {
+      next == pick
+    }
+  }
 }
 
 // Whether this entry follows the current one in the queue, if the current one is still there.

@@ -72,6 +72,11 @@ pub fn Queue.next_in_order(self) -> Size {
 pub fn Queue.picks(self) -> List<Entry> { @entries.filter(entry => @picked_ids.has(entry.id)) }
 
 pub fn Queue.pick_of(self, person: Person) -> Entry? {
+  claim every entry: Entry {
+    (result == entry)
+      == (@entries.has(entry) and entry.owner == person and @picked_ids.has(entry.id))
+  }
+
   @entries.first_where(entry => @picked_ids.has(entry.id) and entry.owner == person)
 }
 
@@ -200,6 +205,8 @@ pub spec fn Queue.is_after(
   caller: Person?,
   added_id: Int?,
 ) -> Bool {
+  if not @has_picks_after(before, change) { return false }
+
   @next_id >= before.next_id and (added_id is not none) == (change is :add(_, _)) and match change {
     :add(track, place) => {
       position = place else before.entries.size
@@ -221,12 +228,26 @@ pub spec fn Queue.is_after(
   }
 }
 
+// Whether each entry that's still queued is a pick just if it should be after this edit.
+spec fn Queue.has_picks_after(self, before: Queue, change: Edit) -> Bool {
+  every entry in @entries {
+    @picked_ids.has(entry.id) == match change {
+      :pick(id) if @entries.any(named => named.id == id and named.owner == entry.owner) =>
+        entry.id == id
+      else => before.picked_ids.has(entry.id)
+    }
+  }
+}
+
 // Whether this is what `before` should become when `entry` starts to play.
 pub spec fn Queue.is_after_start(self, before: Queue, entry: Entry) -> Bool {
   @entries == before.entries
     and @next_id == before.next_id
     and @started_id == entry.id
     and @entries.get(@resume_at - 1) == entry
+    and every id: Int {
+      @picked_ids.has(id) == (before.picked_ids.has(id) and id != entry.id)
+    }
 }
 
 spec fn others(entries: [Entry], id: Int) -> [Entry] { entries.filter(entry => entry.id != id) }

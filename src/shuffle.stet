@@ -100,6 +100,12 @@ pub fn History.choices(self, queued: [Entry]) -> List<Entry> {
 
 // The entries that shuffle may play next. Each rule only narrows what the one before it left.
 pub fn History.fair_entries(self, queued: [Entry]) -> List<Entry> {
+  claim result.is_empty() == queued.is_empty()
+  claim every entry in result { @is_fair(queued, entry) }
+  claim every entry in queued {
+    if @is_fair(queued, entry) { result.has(entry) }
+  }
+
   due = @due(queued)
   longest_waiting = due.min_by(entry => @last_turn(entry.owner)) else return []
   turn = @last_turn(longest_waiting.owner)
