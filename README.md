@@ -54,6 +54,8 @@ before it uses an entry id.**
 | `play`, `pause` | Start and hold the clock | |
 | `skip [ENTRY]` | Goes to the next track. With an entry, only if that's the current one | |
 | `shuffle on\|off` | Switches shuffle | |
+| `pick ENTRY` | Makes an entry its owner's pick, for shuffle to play on their turn | |
+| `picks` | Lists the picks, in the queue's order | `pick ENTRY OWNER` |
 | `list`, then `end` or `cancel` | List mode | `added ENTRY` for each `add` |
 | `wait [TOPIC...] [since VERSION]` | Wait mode | `changed TOPIC` for each, `version VERSION` |
 | `ping` | Does nothing | |
@@ -61,9 +63,9 @@ before it uses an entry id.**
 Entries stay in the queue once they've played. After the last comes the first, and the player only
 stops when a track ends, or is skipped, with the queue empty.
 
-**List mode.** After `list`, send any of `add`, `move`, `remove`, `clear`, `play`, `pause`, `skip` and
-`shuffle`. There's no reply until `end`, which runs them as one change, or `cancel`, which drops
-them. If one is refused, nothing changes, and the error says which it was.
+**List mode.** After `list`, send any of `add`, `move`, `remove`, `clear`, `play`, `pause`, `skip`,
+`shuffle` and `pick`. There's no reply until `end`, which runs them as one change, or `cancel`, which
+drops them. If one is refused, nothing changes, and the error says which it was.
 
 **Wait mode.** The topics are `queue`, `player` and `shuffle`, and the default is all three. `wait`
 replies as soon as one has a change that this connection hasn't been told of, even if it came before
@@ -83,6 +85,17 @@ played since they were queued go before the repeats. The turn goes to whoever ha
 has a track that may play. Among their tracks, it avoids the artist who has just played, and looks
 ahead so as not to leave one artist's tracks together at the end, or at the start of the next round.
 
+**Picks.** When shuffle gives someone a turn, it plays their pick in place of the song that it would
+have chosen for them. Picks have no say in whose turn it is. Anyone may pick any entry, with no name,
+and that replaces its owner's last pick. A pick lasts until its entry next starts or leaves the
+queue, wherever it's moved. With shuffle off, picks are kept, but play follows the queue's order.
+Making, replacing or ending one is a change to the topic `shuffle`.
+
+Shuffle's rules come first. So it plays its own choice, and **the pick waits for a later turn,** if:
+- its track has already played in this round,
+- it's a repeat, and a track that's left in the round hasn't played since it was queued, or
+- it's by the artist who has just played, and its owner has another artist's track that may play.
+
 **Errors.** After `no-name`, `no-such-entry`, `no-such-position`, `no-such-version`, `not-playing`,
 `queue-empty` or `queue-full`, the connection stays open. `bad-request` closes it, so that the rest
 of a broken script isn't run. So do `idle`, `busy` and `stopping`.
@@ -95,7 +108,9 @@ minutes, or sooner if enough newer waits of that kind begin to fill half the ser
 ## Restarts
 With `--data FOLDER`, the server carries on from where it was, whether it was stopped, killed or lost
 power. It creates the folder if need be, and a new or empty one starts empty. It keeps the queue and
-its ids, the player, and shuffle's round and turns, but not a connection's name or unfinished list.
+its ids, the player, and shuffle's round, turns and picks, but not a connection's name or unfinished
+list. A folder from before there were picks opens with none. There's no going back, since a server
+from before then takes this one's `state` for damaged.
 
 A change is on the disk before any caller learns of it, and a list is kept whole or not at all. The
 folder has one file, `state`, of under 200 KB, which each save replaces.
@@ -129,7 +144,8 @@ They cover the calls that return: that nothing panics or runs forever is only te
   the one that runs the clock can change the shared player.
 - `add`, `move`, `remove` and `clear` make just the edit that was asked for, and leave the other
   entries as they were. No id is used twice in one run of the server.
-- No edit, or list of edits, changes the current track or its clock. Only a skip cuts a track short.
+- No edit or `pick`, or list of them, changes the current track or its clock. Only a skip cuts a
+  track short.
 
 Only tested: reading requests and passing each to the right function, keeping a list's commands in
 the order that they arrived, whose name a connection goes by, that names which differ by an accent
@@ -139,10 +155,10 @@ are different people, and writing replies.
 - A `skip`, a `play` from stopped and a track's end each move the player on just once. Nothing else
   changes the current track, or the record of what has played. A track starts as the last one ends,
   however late that's noticed, and a pause holds the clock.
-- Each time the player moves on under shuffle, it doesn't pick a track that has played in this
+- Each time the player moves on under shuffle, it doesn't choose a track that has played in this
   round. A round only ends once every queued track has played.
-- It doesn't pick a repeat while a track that's left in the round hasn't played since it was queued.
-- That pick's owner has waited at least as long as anyone else with a track that may play, going by
+- It doesn't play a repeat while a track that's left in the round hasn't played since it was queued.
+- The choice's owner has waited at least as long as anyone else with a track that may play, going by
   the last 1000 turns. It only repeats the artist if that owner has no other that may play.
 - So shuffle plays all of a newly loaded queue before it repeats any, as long as nobody edits it.
   What played before makes no difference to that.
@@ -157,8 +173,18 @@ Only tested:
   if the turn allows another.
 - Looking ahead. It sees no further than the next round's first track, and its search is bounded, so
   it may miss an order that separates every artist. As far as it sees, the tests find no better
-  order for up to seven entries, or for one person.
+  order for up to seven entries, or for one person. It takes no account of picks.
 - That the server brings the player up to the real time, both unasked and before each request.
+
+**Picks.** All that's proved of shuffle above holds whoever has a pick. Also proved:
+- Nobody has more than one pick, and a pick is always an entry of theirs that's in the queue.
+- `pick` makes that entry its owner's pick, and leaves the queue and everyone else's picks alone. A
+  pick ends just when it's replaced, or its entry starts or leaves the queue.
+- A pick never earns a turn. Each time, shuffle first makes one choice without seeing the picks, and
+  then plays either that or the same person's pick.
+- On a person's turn, their pick plays whenever shuffle's rules allow it.
+
+Only tested: what `picks` lists, and that a folder from before there were picks opens.
 
 **Waiting.** Proved:
 - Every change gives its topic a new version, and nothing else does.
@@ -183,8 +209,8 @@ Only tested:
   durable save. A refused command or list is neither saved nor shown.
 - The bytes that are saved read back as an equal state, which isn't taken for damage.
 - A player that's restored from what it saved has the same queue, next id, place in the queue,
-  shuffle setting and record of what has played. So shuffle's rules go on from the same round and
-  turns. Its current track is the same, at the place that was saved, and every topic has a newer
+  picks, shuffle setting and record of what has played. So shuffle's rules go on from the same round
+  and turns. Its current track is the same, at the place that was saved, and every topic has a newer
   version, whatever the date.
 - A start only finds nothing saved if the file is missing. It saves nothing unless loading succeeded,
   and then saves the same player with a higher version, before it uses either.
