@@ -132,16 +132,17 @@ starts empty, and if it has been replaced by an older copy, the server goes on f
 ids can be given out again.
 
 ## What's proved, and what's only tested
-The proofs run from a request that has been parsed to the answer that's about to be written as text.
-They cover the calls that return: that nothing panics or runs forever is only tested.
+The proofs cover the rules that work out each answer and the player's next state. That the server
+then keeps that state, and shows it to every caller, is only tested. So is that nothing panics or
+runs forever.
 
 **Commands and lists.** Proved:
 - A command is refused only for a missing name, entry or position, a full queue, a `play` with
   nothing to play, or a `skip` of something that isn't playing. Any other is carried out.
 - A list does exactly what its commands would do one by one, and keeps the record of what they
   played. If one would be refused, the list fails with the first such, and changes nothing.
-- A list is handed over whole, and only after its `end`. Only the function that runs commands and
-  the one that runs the clock can change the shared player.
+- A list is run in one piece, and only after its `end`. Nothing but commands and the clock can change
+  the player.
 - `add`, `move`, `remove` and `clear` make just the edit that was asked for, and leave the other
   entries as they were. No id is used twice in one run of the server.
 - No edit or `pick`, or list of them, changes the current track or its clock. Only a skip cuts a
@@ -151,15 +152,17 @@ Only tested: reading requests and passing each to the right function, keeping a 
 the order that they arrived, whose name a connection goes by, that names which differ by an accent
 are different people, and writing replies.
 
-**Playing and shuffle.** Proved:
+**Playing and shuffle.** A song that's queued twice, even by two people, is one track here. When
+either copy starts, it has played for both. Proved:
 - A `skip`, a `play` from stopped and a track's end each move the player on just once. Nothing else
   changes the current track, or the record of what has played. A track starts as the last one ends,
   however late that's noticed, and a pause holds the clock.
 - Each time the player moves on under shuffle, it doesn't choose a track that has played in this
   round. A round only ends once every queued track has played.
 - It doesn't play a repeat while a track that's left in the round hasn't played since it was queued.
-- The choice's owner has waited at least as long as anyone else with a track that may play, going by
-  the last 1000 turns. It only repeats the artist if that owner has no other that may play.
+- Whoever gets the turn has waited at least as long as anyone else with a track that may play, going
+  by the last 1000 turns. An artist only plays twice running if that person has no other artist's
+  track that may play.
 - So shuffle plays all of a newly loaded queue before it repeats any, as long as nobody edits it.
   What played before makes no difference to that.
 - And while shuffle plays a queue that nobody edits, no track gets two plays ahead of another,
@@ -170,7 +173,7 @@ are different people, and writing replies.
 Only tested:
 - With shuffle off, where play starts, and where it goes on once the current entry has been removed.
 - That shuffle's order is random, and that a round doesn't open with the track that closed the last
-  if the turn allows another.
+  if the turn allows another, unless that track is the pick.
 - Looking ahead. It sees no further than the next round's first track, and its search is bounded, so
   it may miss an order that separates every artist. As far as it sees, the tests find no better
   order for up to seven entries, or for one person. It takes no account of picks.
@@ -180,16 +183,20 @@ Only tested:
 - Nobody has more than one pick, and a pick is always an entry of theirs that's in the queue.
 - `pick` makes that entry its owner's pick, and leaves the queue and everyone else's picks alone. A
   pick ends just when it's replaced, or its entry starts or leaves the queue.
-- A pick never earns a turn. Each time, shuffle first makes one choice without seeing the picks, and
-  then plays either that or the same person's pick.
+- A pick never puts its owner ahead of someone who has waited longer and has a track that may play.
 - On a person's turn, their pick plays whenever shuffle's rules allow it.
 
-Only tested: what `picks` lists, and that a folder from before there were picks opens.
+Only tested: that a pick wins no tie between people who have waited equally long, what `picks` lists,
+and that a folder from before there were picks opens.
+
+The full rule is that a pick never earns anyone an extra turn. That isn't proved, and **it fails when
+two people have queued the same song.** Picking my copy can give me one more turn in the round, and
+the other person one fewer. REVIEWS.md has the case.
 
 **Waiting.** Proved:
 - Every change gives its topic a new version, and nothing else does.
-- A wait's news is exactly those of its topics whose version is newer than the caller was told. A
-  change isn't counted as told unless it's in the news that the reply is written from.
+- A wait reports exactly those of its topics whose version is newer than the caller was told. It
+  doesn't count a change as told unless it reports it.
 - `since` sets what the caller was told, for just that wait's topics. It's refused only if it's
   ahead of the server, and then changes nothing.
 - A reply's version is accepted as `since` on a new connection, as long as the server hasn't
@@ -201,12 +208,13 @@ Only tested:
 - That a connection keeps its record of what it was told, starting from its greeting's version.
 - That a restart without `--data` begins above the last run's versions. It needn't if the date has
   been set back.
-- Waking a waiter, and that a request ends a wait while a blank line doesn't.
+- That a wait sleeps until there's a change and then wakes, and that a request ends it while a blank
+  line doesn't.
 - The limits on a half-closed wait. The script in slow/ tests the 10 minutes.
 
 **Restarts, with `--data`.** Proved:
-- The player that callers see is only changed once all of its new state has been saved, in one
-  durable save. A refused command or list is neither saved nor shown.
+- While saving is on, callers only see a change once the whole new state has been saved, in one
+  piece. A refused command or list is neither saved nor shown.
 - The bytes that are saved read back as an equal state, which isn't taken for damage.
 - A player that's restored from what it saved has the same queue, next id, place in the queue,
   picks, shuffle setting and record of what has played. So shuffle's rules go on from the same round
@@ -216,17 +224,18 @@ Only tested:
   and then saves the same player with a higher version, before it uses either.
 
 Only tested:
+- That `--data` turns saving on, and that a start carries on from the file that the last run saved.
 - That a save survives a kill or a power loss, and that one that's cut short leaves the last. Power
   losses are simulated.
 - That callers who act during a save take turns, and lose none of each other's changes.
 - When a playing track's place is saved, and that the clock stops at a shutdown.
 - Noticing damage, keeping a second server out, and the messages and exit codes.
 
-**Searching.** Proved: a search lists exactly the tracks whose search text contains each of the
-words as they've been simplified, once each and in the catalog's order.
+**Searching.** Proved: a search lists exactly the tracks that match every one of its words, once each
+and in the catalog's order.
 
-Only tested: that simplifying drops case and accents but keeps a letter such as ø, and that a
-track's search text is its artist and title, simplified in the same way.
+Only tested: that a word matches just when it's somewhere in the track's artist or title, whatever
+the case and accents, and that a letter such as ø isn't taken for o.
 
 Callers who act at once, the limits on lines, lists, names and silence, and shutting down are only
 tested. No rule rests on a check at run time.
