@@ -51,3 +51,69 @@ Each was seen. Those that the owner has already settled are left out.
   at most 0.8 s and a start 0.02 s, and `state` reached 140 KB.
 
 Not tried: a real power loss, a full disk, setting the date back, and the 10-minute limits.
+
+## 2027-01-06, second review, at b6be548
+The code hasn't changed since the review above, so its findings are still open.
+
+### Bug: with `--data`, a script that hangs up without reading its replies loses its commands
+Start with one song in the queue. Then run either of these from bash:
+
+    printf '%s\n' 'name ann' list 'add t1' 'add t6' end >/dev/tcp/127.0.0.1/6600
+
+    exec 3<>/dev/tcp/127.0.0.1/6600; read -r <&3
+    printf '%s\n' 'name ann' clear 'add t1' 'add t6' >&3; exec 3>&-
+
+**Right answer.** t1 and t6 are queued, as they were in 50 of 50 runs of each script without `--data`.
+SPEC.md's callers are "small scripts", and every line was valid and sent whole. Nothing in README.md
+says that a script has to read its replies, or that `--data` changes which requests are run.
+
+**What it did.** With `--data`, in 50 of 50 runs each, the first script added nothing, and **the
+second cleared the queue and added nothing.** Both exited with 0, and the server printed no error.
+Plain `add`s in place of the first script's list are lost too. A lone `clear` sent that way works.
+
+No `ok` was read, so NOTES.md's rule 10 isn't broken. A script that reads its replies loses nothing,
+even if it has closed its sending side. Without `--data`, only long scripts that didn't read the
+greeting lost anything: 584 of 1000 `add`s ran, and a list of 1000 didn't run.
+
+### Bug: after a finished round, shuffle can play a new queue with no turns and no spacing
+Send these to a new server. The first line plays a whole round, and leaves the player stopped.
+
+    name cy, add t1, add t6, add t11, shuffle on, play, skip, skip, clear, skip
+    name ann, add t16, add t21, add t26, name bob, add t1, add t6, add t11
+    play, skip, skip, skip, skip, skip
+
+**Right answer.** ann and bob alternate, as they did in 40 of 40 runs when cy's songs were t2, t7 and
+t12. SPEC.md says that shuffle takes turns, and separates artists where it can. Every track of the
+old queue had played, and none of the new entries had, so alternating repeats nothing early.
+
+**What it did.** It played ann, ann, ann, bob, bob, bob, in 40 of 40 runs. With ten songs each, and a
+restart with `--data` between the two queues, the second person waited behind 38 minutes of music.
+Artists suffer too. After a finished round of t1, t2 and t3, a new queue of those and t6, t7 and t8
+played three by The Standups and then three by Paper Jam, in 40 of 40 runs.
+
+The owner has settled that a song which is added again waits if it has played in "the round under
+way". This is only a bug if a round is over once it has all played, been cleared and stopped. If the
+owner means it to go on even then, README.md should say so.
+
+### Gaps, for the owner to decide
+1. **Case isn't ignored in Turkish names.** `name İpek` and `name ipek` are two people, who each get
+   a turn. `Işık` and `IŞIK` are two owners as well. README.md says that a name's case is ignored.
+2. **A song can come back with only one other in between,** across the end of a round. With two people
+   and five songs each, that happened 90 times in 200 rounds. No rule forbids it.
+3. **Pasted text can miss in a search.** `search weeks’` with a curly apostrophe doesn't find "Two
+   Weeks' Notice", and `search rain okafor` finds nothing if a no-break space joins the two words.
+
+### What else was tried, with no fault found
+- The 10-minute limits, in real time: a silent caller, an unfinished line or list, a half-closed wait,
+  waits that outlast the limit, and a line and a list sent a piece each minute. A waiter followed 72
+  track changes meanwhile, with no drift.
+- Saves made to fail, by a full-disk error at the sync, an error at the rename and a limit on file
+  size. Each exited with 1, gave no `ok` and kept the earlier queue. A kill while saves took 0.9 s.
+- SIGINT, SIGHUP, a doubled SIGTERM or SIGINT, and a server that was suspended for 12 seconds.
+- A `--data` that's empty, `-`, nested or a dangling link. A `state` that's a pipe or a dangling link,
+  and other files in the folder with names like a save's.
+- Three million changes on one connection, 3000 full `queue`s sent at once, and 50,000 different
+  names. Memory was under 5 MB after each. A bad line with 20,000 commands behind it.
+- 2000 skips through each of 42 full queues, with few or many people and artists. None took over 0.9 s.
+
+Not tried: a real power loss, a disk that's really full, and setting the date back.
