@@ -1,5 +1,6 @@
 // These tests run the real main on a simulated network and clock, so a wait takes no time and a
 // race can be repeated.
+import net
 import tasks
 import server/scenarios { checkpoint, close, kill, send_sigterm, start, wait, write_bytes }
 import ./callers {
@@ -558,6 +559,19 @@ test "a bad line closes the connection, and what follows it isn't run" {
     expect send("b", "search {"x".repeat(1017)}\n") == "ok\n"
     expect send("b", "search {"x".repeat(1018)}\n")
       == "error bad-request: a line may have at most 1024 bytes\n"
+  })
+}
+
+test "a caller who never reads has every line run, and is then dropped" {
+  last_line = each("", "wait shuffle\n")
+  with_server(() => {
+    script = net.connect("127.0.0.1", 8090)
+    script.add("name ann\n{"search\n".repeat(1000)}add t1\nlist\nadd t2\nend\n{last_line}")
+    wait(59s)
+    expect queued_ids() == ""  // There's no room for more replies, and it may yet read them.
+    wait(5s)
+    expect queued_ids() == "e1 e2"
+    expect Net.write(script, "clear\n") is :closed
   })
 }
 

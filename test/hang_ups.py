@@ -3,6 +3,7 @@
 import contextlib
 import itertools
 import os
+import random
 import socket
 import subprocess
 import tempfile
@@ -24,7 +25,8 @@ def running(options):
 
 
 def encode(lines):
-    return "".join(f"{line}\n" for line in lines).encode()
+    """The last line has no ending, so it's never run, but it does end a wait."""
+    return "\n".join([*lines, "clear"]).encode()
 
 
 def ask(lines):
@@ -67,6 +69,32 @@ cases = [
     ([], ["add t1", "list", "clear"], ["e1 ann t1"]),
     ([], ["add t1", "wait player", "add t6"], ["e1 ann t1", "e2 ann t6"]),
 ]
+
+
+def random_script(rng):
+    """It's under 32 KB, so that all of it reaches the server before the caller closes."""
+    lines = []
+    for _ in range(rng.randint(2, 6)):
+        adds = [f"add t{rng.randint(1, 60)}" for _ in range(rng.choice([1, 3, 100]))]
+        edit = rng.choice(["clear", "remove e2", "move e1 2", "remove e999", "name cy"])
+        lines += rng.choice([
+            [edit],
+            ["wait player"],
+            ["search"] * 100,  # more replies than the server holds back
+            [""] * 4200,  # more than it reads at once
+            ["list", *adds, rng.choice(["end", "end", "cancel", "", "remove e999\nend"])],
+            [rng.choice(["ping", "status", "add t99", "x" * 1025])],
+        ])
+        lines += adds
+    return lines
+
+
+# Any script should leave the same queue as it does for a caller who reads every reply.
+for seed in range(30):
+    script = random_script(random.Random(seed))
+    with running([]):
+        ask(["name ann", *script])
+        cases.append(([], script, queued()))
 
 for case, has_data, reads_greeting in itertools.product(cases, [False, True], [False, True]):
     earlier, script, expected = case
