@@ -26,6 +26,8 @@
 12. On one folder, an entry id never comes to name another entry.
 13. Nobody has more than one pick, and a pick is always an entry of theirs that's in the queue.
 14. A pick never earns anyone an extra turn.
+15. Every whole request that reaches the server is run, even if I hang up without reading, unless a
+    bad request or a shutdown comes first.
 
 ## Other rules
 - To a search, an accent is any combining mark, whether it arrives joined to its letter, as in é, or
@@ -69,6 +71,9 @@
 - Other callers wait while a list runs. The slowest, 2000 skips through a full shuffled queue, takes
   about a second.
 - A last line with no line ending isn't run.
+- If a caller stays but leaves no room for a reply, its later requests wait for a minute. Then they're
+  run with no replies, and the connection is reset once it has been silent for a second.
+- Once a reply has been lost, a `wait` on that connection ends at once.
 - With `--data`, a refusal or a greeting counts as being told, so neither shows an unsaved change.
 - Commands, `queue` and `status` wait while a save is under way.
 - Every start saves its first version, so the server won't start on a full or read-only disk.

@@ -34,6 +34,11 @@ That prints the following, with tabs between the fields:
 The server greets a caller with `music-queue VERSION`. A request is a line of words, and blank lines
 are ignored. Its reply is any number of rows, and then `ok` or `error CODE: message`.
 
+Every whole line that reaches the server is run in order, even if the caller has hung up and its
+reply can't be delivered. A `bad-request` or a shutdown stops the rest, and an unfinished list is
+dropped. But the network may drop lines from a caller who hangs up early, and one who's turned away
+as `busy` has none run. So **only an `ok` makes sure that a request was run.**
+
 A track in the catalog is written like `t12`, and an entry in the queue like `e3`. An entry keeps its
 id when it's moved. Positions count from 1.
 
@@ -237,13 +242,13 @@ and in the catalog's order.
 Only tested: that a word matches just when it's somewhere in the track's artist or title, whatever
 the case and accents, and that a letter such as ø isn't taken for o.
 
-Callers who act at once, the limits on lines, lists, names and silence, and shutting down are only
-tested. No rule rests on a check at run time.
+Callers who act at once or don't read their replies, the limits on lines, lists, names and silence,
+and shutting down are only tested. No rule rests on a check at run time.
 
 ## The code
-In src/, `main`, `talk`, `waiting`, `state` and `play_clock` deal with sockets and the real clock,
-`storage` and `data_folder` with the disk, and `request` and `reply` with the protocol's text. The
-rules use no input or output: `jukebox` runs lists and makes snapshots, `player` is the playback
+In src/, `main`, `talk`, `outbox`, `waiting`, `state` and `play_clock` deal with sockets and the real
+clock, `storage` and `data_folder` with the disk, and `request` and `reply` with the protocol's text.
+The rules use no input or output: `jukebox` runs lists and makes snapshots, `player` is the playback
 clock, `queue` has the edits, `shuffle` and `spacing` choose tracks, and `changes` keeps the versions.
 `fairness` has only proofs. saved/ is `stet accept`'s record of the saved types, and NOTES.md has the
 rules.

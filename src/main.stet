@@ -18,6 +18,10 @@ import ./waiting { HalfClosed }
 claim never uses shared_state.change except [state.run, state.catch_up]
 claim never uses shared_state.change except [state.commit]
 
+// Replies go through an Outbox, since one that failed here would stop the requests behind it.
+claim never uses listener.Connection.send
+claim never uses listener.Connection.send_while_reading
+
 data Options is cli.Cli {
   listen: net.Address,  // where callers connect
   data: cli.File?,      // the folder that keeps the queue and the player through a restart

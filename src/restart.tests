@@ -1,5 +1,6 @@
 // These tests run the real main with `--data`, on a simulated network, clock and disk.
 import codec
+import net
 import tasks
 import server/scenarios {
   checkpoint, close, kill, move_clock, power_loss, read_file, read_file_bytes, run_command,
@@ -245,6 +246,27 @@ test "no song is used up while the server is slow to stop or to start" {
     start_again()
     set_disk_fault(:ok)
     expect elapsed() == 8
+  })
+}
+
+test "a script that has hung up takes turns with other callers, and a shutdown stops it" {
+  with_server(() => {
+    set_disk_fault(:slow(100ms))
+    script = net.connect("127.0.0.1", 8090)
+    _ = script.next()
+    script.add("name ann\n{"add t1\n".repeat(100)}")
+    Net.close(script)
+    wait(1s)
+    expect send("b", "name bob\n") == "ok\n" and send("b", "add t6\n").starts_with("added")
+
+    since = checkpoint()
+    send_sigterm()
+    expect since.exit_codes() == [0] and checkpoint().at - since.at <= 5000
+    set_disk_fault(:ok)
+    start_again()
+    owners = send("a", "queue\n").lines().filter_map(row => Text(try row.split('\t').get(3)))
+    expect owners.count(owner => owner == "bob") == 1
+    expect owners.last() == "ann" and owners.size < 100
   })
 }
 

@@ -5,6 +5,7 @@ import server/listener { Connection }
 import ./catalog
 import ./changes
 import ./jukebox { Refused }
+import ./outbox { Outbox }
 import ./player { Command }
 import ./queue { Person }
 import ./reply
@@ -15,6 +16,9 @@ import ./waiting
 
 const max_line_size = 1024
 const max_list_size = 2 * queue.max_entries  // room to replace a whole queue, entry by entry
+
+// Once a reply has been lost, a connection only stays open for the requests that are on their way.
+const last_requests_timeout = 1s
 
 // A save opens a file. If a crowd of callers could leave no room for that, it would end the server.
 pub fn options(has_folder: Bool) -> listener.Options {
@@ -28,23 +32,28 @@ pub fn options(has_folder: Bool) -> listener.Options {
 }
 
 pub fn handle_connection(edit connection: Connection) {
-  answer_requests(edit connection) catch e {
+  var replies = outbox.new(connection.socket), end: listener.EndReason? = none
+  answer_requests(edit connection, edit replies) catch e {
     match e {
-      BadRequest(bad) => connection.send(reply.error("bad-request", bad.message))
-      tasks.CancelReason(_) => fail listener.EndReason.draining  // It was waiting behind a save.
-      listener.EndReason(reason) => fail reason
+      BadRequest(bad) => replies.send(reply.error("bad-request", bad.message))
+      tasks.CancelReason(_) => end = :draining  // It was waiting behind a save.
+      listener.EndReason(reason) => end = reason
     }
   }
+
+  replies.flush()
+  if replies.has_lost_reply { fail listener.EndReason.aborted }
+  if end is some(reason) { fail reason }
 }
 
-fn answer_requests(edit connection: Connection) {
+fn answer_requests(edit connection: Connection, edit replies: Outbox) {
   // The watcher starts before the greeting, so it covers whatever the caller could see afterward.
   version = state.change_log().version
   var watcher = changes.new_watcher(version), caller: Person? = none
-  connection.send(reply.greeting(version))
+  replies.send(reply.greeting(version))
 
   loop {
-    answer = match read_request(edit connection) {
+    answer = match read_request(edit connection, edit replies) {
       :ping => reply.ok()
       :search(words) => reply.tracks(catalog.search(words))
       :name(name) => {
@@ -55,15 +64,16 @@ fn answer_requests(edit connection: Connection) {
       :show_picks => state.look((shared, _) => reply.picks(shared.player.queue.picks()))
       :status => state.look(reply.status)
       :command(command) => run_one(command, caller)
-      :begin_list => run_list(edit connection, caller)
+      :begin_list => run_list(edit connection, edit replies, caller)
       :end_list | :cancel_list => fail BadRequest { message: "no list has begun" }
-      :wait(topics, since) => waiting.wait(edit connection, edit watcher, topics, since)
+      :wait(topics, since) =>
+        waiting.wait(edit connection, edit replies, edit watcher, topics, since)
     }
 
-    connection.send(answer)
+    replies.send(answer)
 
     // Otherwise a reply would be held back until the requests that came with it had been saved.
-    if Storage.is_on() { connection.flush() }
+    if Storage.is_on() { replies.flush() }
   }
 }
 
@@ -73,7 +83,7 @@ fn run_one(command: Command, caller: Person?) -> Text {
 
 // List mode. Nothing is run until `end`, so a list holds nobody up while it arrives, and one that's
 // cut off is just forgotten.
-fn run_list(edit connection: Connection, caller: Person?) -> Text {
+fn run_list(edit connection: Connection, edit replies: Outbox, caller: Person?) -> Text {
   // A list is run in one piece, with none left out, and only once its `end` has arrived.
   claim state.run.calls.size <= 1
   claim before state.run(list, person) {
@@ -86,7 +96,7 @@ fn run_list(edit connection: Connection, caller: Person?) -> Text {
   loop {
     invariant commands.size == read_request.calls.size
 
-    match read_request(edit connection) {
+    match read_request(edit connection, edit replies) {
       :command(command) if commands.size < max_list_size => commands.push(command)
       :command(_) => fail BadRequest { message: "a list holds at most {max_list_size} commands" }
       :end_list => break
@@ -98,8 +108,10 @@ fn run_list(edit connection: Connection, caller: Person?) -> Text {
   reply.added(state.run(commands, caller)) catch Refused(refused) { reply.list_refused(refused) }
 }
 
-fn read_request(edit connection: Connection) -> Request {
+fn read_request(edit connection: Connection, edit replies: Outbox) -> Request {
   loop {
+    if not connection.buffered().has('\n') { replies.flush() }
+    if replies.has_lost_reply { connection.idle_timeout = last_requests_timeout }
     connection.mark_idle()  // A shutdown doesn't wait for a connection that is between requests.
     if request.parse(connection.read_line(max_line_size)) is some(next) { return next }
   }
