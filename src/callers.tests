@@ -47,3 +47,32 @@ pub fn version_in(reply: Str) -> Int {
 }
 
 pub fn current_version() -> Int { version_in(send("observer", "status\n")) }
+
+// The current entry's id, owner and track.
+pub fn current() -> (Text, Text, Text) {
+  row = status("current") else panic("the player stopped")
+  [id, owner, track, ..] = row.split('\t').list() else panic("the row is too short")
+  (id, owner, track)
+}
+
+// Sends `first` and then skips, until this many entries have started, and returns those.
+pub fn start_tracks(first: Str, count: Int) -> List<(Text, Text, Text)> {
+  List.filled_by(count, i => {
+    expect send("a", if i == 0 { "{first}\n" } else { "skip\n" }) == "ok\n"
+    current()
+  })
+}
+
+// cy plays a whole round and clears the queue, with `is_stopped` saying whether the player then
+// stops. ann queues three other songs, and bob queues cy's three.
+pub fn replace_finished_queue(is_stopped: Bool) {
+  _ = send("a", "name cy\nadd t1\nadd t6\nadd t11\nshuffle on\nplay\nskip\nskip\nclear\n")
+  if is_stopped { _ = send("a", "skip\n") }
+  expect (status("state") == "stopped") == is_stopped
+  _ = send("a", "name ann\nadd t16\nadd t21\nadd t26\nname bob\nadd t1\nadd t6\nadd t11\n")
+}
+
+pub fn expect_six_in_turn(played: [(Text, Text, Text)]) {
+  expect played.map(play => play.0).sorted().join(" ") == "e4 e5 e6 e7 e8 e9"
+  for i in 1..played.size { expect played[i].1 != played[i - 1].1 }
+}

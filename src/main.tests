@@ -4,8 +4,8 @@ import net
 import tasks
 import server/scenarios { checkpoint, close, kill, send_sigterm, start, wait, write_bytes }
 import ./callers {
-  add_three_each, current_id, current_version, is_closed, picked_ids, queued_ids, receive, send,
-  status, version_in,
+  add_three_each, current_id, current_version, expect_six_in_turn, is_closed, picked_ids,
+  queued_ids, receive, replace_finished_queue, send, start_tracks, status, version_in,
 }
 import ./changes { Topic }
 
@@ -422,6 +422,30 @@ test "shuffle takes turns as tracks end, and switching it is reported" {
 
     expect owners.join(" ") == "ann bob ann bob ann bob" and tracks.size == 6
     expect send("b", "shuffle off\n") == "ok\n" and status("shuffle") == "off"
+  })
+}
+
+test "play from stopped begins a new round, in which people take turns" {
+  with_server(() => {
+    replace_finished_queue(is_stopped: true)
+    expect_six_in_turn(start_tracks("play", 6))
+  })
+}
+
+test "a clear doesn't end the round if the player never stops" {
+  with_server(() => {
+    replace_finished_queue(is_stopped: false)
+    expect start_tracks("skip", 6).map(play => play.1).join(" ") == "ann ann ann bob bob bob"
+  })
+}
+
+test "play from stopped separates artists, counting the one who played last" {
+  with_server(() => {
+    _ = send("a", "name cy\nadd t1\nadd t2\nadd t3\nshuffle on\nplay\nskip\nskip\nclear\nskip\n")
+    _ = send("a", "add t1\nadd t2\nadd t3\nadd t6\nadd t7\nadd t8\n")
+    tracks = start_tracks("play", 6).map(play => play.2)
+    expect [tracks[0], tracks[2], tracks[4]].sorted() == ["t6", "t7", "t8"]
+    expect [tracks[1], tracks[3], tracks[5]].sorted() == ["t1", "t2", "t3"]
   })
 }
 

@@ -7,8 +7,8 @@ import server/scenarios {
   send_sigterm, set_disk_fault, start, wait, write_bytes, write_file,
 }
 import ./callers {
-  add_three_each, current_id, current_version, picked_ids, queued_ids, receive, send, status,
-  version_in,
+  add_three_each, current, current_id, current_version, expect_six_in_turn, picked_ids, queued_ids,
+  receive, replace_finished_queue, send, start_tracks, status, version_in,
 }
 import ./main
 
@@ -49,13 +49,6 @@ fn start_again() {
 fn restart(how: Stop) {
   stop(how)
   start_again()
-}
-
-// The current entry's id, owner and track.
-fn current() -> (Text, Text, Text) {
-  row = status("current") else panic("the player stopped")
-  [id, owner, track, ..] = row.split('\t').list() else panic("the row is too short")
-  (id, owner, track)
 }
 
 test "the queue, the player and the ids are kept through restarts" {
@@ -137,6 +130,15 @@ test "shuffle keeps its round and its turns through restarts" {
     }
 
     expect Set.of(played.map(play => play.2)).size == 4
+  })
+}
+
+test "play from stopped begins a new round after a restart too" {
+  how = each(Stop.all)
+  with_server(() => {
+    replace_finished_queue(is_stopped: true)
+    restart(how)
+    expect_six_in_turn(start_tracks("play", 6))
   })
 }
 
