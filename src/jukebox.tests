@@ -81,7 +81,7 @@ fn Model.start_next(edit self, chosen: Entry?) {
     return
   }
 
-  if entries.all(entry => @has_heard(entry)) { @round_start = @plays.size }
+  if @current is none or entries.all(entry => @has_heard(entry)) { @round_start = @plays.size }
   mark = @slots.find(:mark) else panic("there's always a mark")
   entry = if @is_shuffled {
     chosen else panic("shuffle stopped")

@@ -115,6 +115,14 @@ pub fn Player.apply(edit self, command: Command, caller: Person?, now: Monotonic
     identical(@history, old @history)
   }
 
+  // When play begins from stopped, every queued song but the one that starts is still to come in
+  // the round, whatever played before.
+  claim if command is :play and (old @playback) is :stopped and succeeds {
+    @playback.current() is some(first) and every entry in @queue.entries {
+      @history.heard.has(entry.track) == (entry.track == first.track)
+    }
+  }
+
   // Nothing but an edit changes the entries.
   claim if command is not :change_queue(_) { @queue.entries == (old @queue).entries }
 
