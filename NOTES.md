@@ -28,6 +28,7 @@
 14. A pick never earns anyone an extra turn.
 15. Every whole request that reaches the server is run, even if I hang up without reading, unless a
     bad request or a shutdown comes first.
+16. When play begins from stopped, the round includes every queued song.
 
 ## Other rules
 - To a search, an accent is any combining mark, whether it arrives joined to its letter, as in é, or

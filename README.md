@@ -90,6 +90,10 @@ played since they were queued go before the repeats. The turn goes to whoever ha
 has a track that may play. Among their tracks, it avoids the artist who has just played, and looks
 ahead so as not to leave one artist's tracks together at the end, or at the start of the next round.
 
+`play` from stopped always begins a new round, though shuffle still remembers how long each person
+has waited, and what played last. A pause, a restart, or a `clear` after which the player never
+stops, doesn't end a round.
+
 **Picks.** When shuffle gives someone a turn, it plays their pick in place of the song that it would
 have chosen for them. Picks have no say in whose turn it is. Anyone may pick any entry, with no name,
 and that replaces its owner's last pick. A pick lasts until its entry next starts or leaves the
@@ -163,7 +167,8 @@ either copy starts, it has played for both. Proved:
   changes the current track, or the record of what has played. A track starts as the last one ends,
   however late that's noticed, and a pause holds the clock.
 - Each time the player moves on under shuffle, it doesn't choose a track that has played in this
-  round. A round only ends once every queued track has played.
+  round. A round only ends once every queued track has played, or at a `play` from stopped.
+- A `play` from stopped begins a round that includes every queued track, and forgets nothing else.
 - It doesn't play a repeat while a track that's left in the round hasn't played since it was queued.
 - Whoever gets the turn has waited at least as long as anyone else with a track that may play, going
   by the last 1000 turns. An artist only plays twice running if that person has no other artist's

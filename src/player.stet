@@ -163,7 +163,10 @@ pub fn Player.has_track_ended(self, now: MonotonicTime) -> Bool {
 fn Player.play(edit self, now: MonotonicTime) {
   match @playback {
     :stopped if @queue.entries.is_empty() => fail Refusal.queue_empty
-    :stopped => @start_next(now)
+    :stopped => {
+      @history = @history.with_new_round()
+      @start_next(now)
+    }
     :paused(entry, elapsed) => @playback = :playing(entry, now - elapsed)
     :playing(_, _) => {}
   }
@@ -253,7 +256,9 @@ pub spec fn Player.is_after(
   (added_id is none or command is :change_queue(_)) and match (command, before.playback) {
     (:change_queue(change), _) => @queue.is_after(before.queue, change, caller, added_id)
       and identical(self, Player { ..before, queue: @queue })
-    (:skip(_), _) | (:play, :stopped) => @has_moved_on(before, now)
+    (:skip(_), _) => @has_moved_on(before, now)
+    (:play, :stopped) =>
+      @has_moved_on(Player { ..before, history: before.history.with_new_round() }, now)
     (:play, :paused(entry, elapsed)) =>
       identical(self, Player { ..before, playback: :playing(entry, now - elapsed) })
     (:pause, :playing(entry, since)) =>

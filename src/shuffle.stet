@@ -42,6 +42,13 @@ pub fn History.is_before_id(self, id: Int) -> Bool {
 
 pub fn History.previous_artist(self) -> Artist? { @previous.map(track => catalog.artist_of(track)) }
 
+pub fn History.with_new_round(take self) -> History {
+  // Nothing has been heard, but the turns and what played last are still remembered.
+  claim result.heard.is_empty() and identical(result, History { ..old self, heard: result.heard })
+
+  History { ..self, heard: Set() }
+}
+
 // Notes that `entry` is starting. If all of `queued` had been heard, it opens a new round.
 pub fn History.record(edit self, queued: [Entry], entry: Entry) {
   claim @is_after(old self, queued, entry)
