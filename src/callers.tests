@@ -76,3 +76,20 @@ pub fn expect_six_in_turn(played: [(Text, Text, Text)]) {
   expect played.map(play => play.0).sorted().join(" ") == "e4 e5 e6 e7 e8 e9"
   for i in 1..played.size { expect played[i].1 != played[i - 1].1 }
 }
+
+// Queues ten artists' tracks, five for ann and five for bob, and switches shuffle on.
+pub fn shuffle_five_each() {
+  _ = send("a", "name ann\nlist\nadd t1\nadd t6\nadd t11\nadd t16\nadd t21\nend\n")
+  _ = send("b", "name bob\nlist\nadd t26\nadd t31\nadd t36\nadd t41\nadd t46\nshuffle on\nend\n")
+}
+
+// Each round of ten has every song, the owners alternate, and no song comes back with fewer than
+// five others in between.
+pub fn expect_spread_out(played: [(Text, Text, Text)]) {
+  tracks = played.map(play => play.2)
+  for round in tracks.chunks(10) { expect Set.of(round).size == 10 }
+  for i in 1..played.size {
+    expect played[i].1 != played[i - 1].1
+    expect not tracks[..i].last_items(5).has(tracks[i])
+  }
+}

@@ -4,8 +4,9 @@ import net
 import tasks
 import server/scenarios { checkpoint, close, kill, send_sigterm, start, wait, write_bytes }
 import ./callers {
-  add_three_each, current_id, current_version, expect_six_in_turn, is_closed, picked_ids,
-  queued_ids, receive, replace_finished_queue, send, start_tracks, status, version_in,
+  add_three_each, current_id, current_version, expect_six_in_turn, expect_spread_out, is_closed,
+  picked_ids, queued_ids, receive, replace_finished_queue, send, shuffle_five_each, start_tracks,
+  status, version_in,
 }
 import ./changes { Topic }
 
@@ -446,6 +447,13 @@ test "play from stopped separates artists, counting the one who played last" {
     tracks = start_tracks("play", 6).map(play => play.2)
     expect [tracks[0], tracks[2], tracks[4]].sorted() == ["t6", "t7", "t8"]
     expect [tracks[1], tracks[3], tracks[5]].sorted() == ["t1", "t2", "t3"]
+  })
+}
+
+test "a song doesn't come back soon after the end of a round" {
+  with_server(() => {
+    shuffle_five_each()
+    expect_spread_out(start_tracks("play", 2000))
   })
 }
 

@@ -7,8 +7,9 @@ import server/scenarios {
   send_sigterm, set_disk_fault, start, wait, write_bytes, write_file,
 }
 import ./callers {
-  add_three_each, current, current_id, current_version, expect_six_in_turn, picked_ids, queued_ids,
-  receive, replace_finished_queue, send, start_tracks, status, version_in,
+  add_three_each, current, current_id, current_version, expect_six_in_turn, expect_spread_out,
+  picked_ids, queued_ids, receive, replace_finished_queue, send, shuffle_five_each, start_tracks,
+  status, version_in,
 }
 import ./main
 
@@ -139,6 +140,19 @@ test "play from stopped begins a new round after a restart too" {
     replace_finished_queue(is_stopped: true)
     restart(how)
     expect_six_in_turn(start_tracks("play", 6))
+  })
+}
+
+test "a song doesn't come back soon after a restart between rounds" {
+  with_server(() => {
+    shuffle_five_each()
+    var played = start_tracks("play", 10)
+    for _ in 1..20 {
+      restart(:kill)
+      played += start_tracks("skip", 10)
+    }
+
+    expect_spread_out(played)
   })
 }
 
