@@ -89,7 +89,11 @@ fn Model.start_next(edit self, chosen: Entry?) {
     entries[mark % entries.size]
   }
 
-  if @is_shuffled { @expect_fair(entry) }
+  if @is_shuffled {
+    @expect_fair(entry)
+    @expect_best(entry)
+  }
+
   @current = entry
   @seconds_left = catalog.track(entry.track).length.seconds()
   @plays.push(entry)
@@ -131,6 +135,49 @@ fn Model.expect_fair(self, chosen: Entry) {
       and is_same_artist(last, pick)
       and not is_same_artist(last, chosen)
   }
+}
+
+// Among the songs that the rules allow, the look-ahead decides, and then whether a song was among
+// the last five to start. In a longer queue the look-ahead may give up, so there's no one right
+// answer.
+fn Model.expect_best(self, chosen: Entry) {
+  if @picks.get(chosen.owner) == chosen.id or @entries().size > 7 { return }
+  expect @rank(chosen) == @allowed().map(entry => @rank(entry)).min()
+}
+
+// The lowest is the best.
+fn Model.rank(self, entry: Entry) -> (Bool, (Int, Int), Bool) {
+  is_last = @plays.last()?.track == entry.track
+  is_recent = @plays.last_items(5).any(play => play.track == entry.track)
+  (is_last, @fewest_clashes_after(entry), is_recent)
+}
+
+fn Model.allowed(self) -> List<Entry> {
+  unheard = @entries().filter(entry => not @has_heard(entry))
+  first = unheard.map(entry => @place_in_line(entry)).min()
+  unheard.filter(entry => @place_in_line(entry) == first)
+}
+
+fn Model.place_in_line(self, entry: Entry) -> (Bool, Int, Int) {
+  (@is_repeat(entry), @last_play_of(entry.owner), @clashes_with(entry))
+}
+
+fn Model.clashes_with(self, next: Entry) -> Int {
+  if @plays.last() is some(last) and is_same_artist(last, next) { 1 } else { 0 }
+}
+
+// How often an artist has to play twice running in the rest of the round, and as the next opens.
+fn Model.fewest_clashes_after(self, entry: Entry) -> (Int, Int) {
+  var later = copy self
+  later.plays.push(entry)
+  outcomes = later.allowed().map(next => {
+    (in_round, at_opening) = later.fewest_clashes_after(next)
+    (later.clashes_with(next) + in_round, at_opening)
+  })
+
+  if outcomes.min() is some(fewest) { return fewest }
+  later.round_start = later.plays.size
+  (0, later.clashes_with(later.allowed()[0]))
 }
 
 fn is_same_artist(a: Entry, b: Entry) -> Bool { (a.track - 1) / 5 == (b.track - 1) / 5 }
