@@ -52,6 +52,9 @@
 - Someone who has run out of tracks sits out the rest of the round.
 - If shuffle has to repeat an artist at the start of a round, it chooses another track if it can,
   unless the one that has just played is the pick for that turn.
+- "The last five to start" are five starts, even if a song is among them twice, and whether or not
+  shuffle was on. They only break ties, so a song can still come back sooner. Where they leave just
+  one choice each time, as with one person's six songs by six artists, every round has the same order.
 - Shuffle decides whose turn it is, and looks ahead, as if nobody had a pick. So a pick wins no tie,
   and the song before it isn't chosen to suit it.
 - A pick is of one entry. It stays if another copy of its song starts, though under shuffle it then

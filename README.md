@@ -89,6 +89,7 @@ and one that's added joins the round under way. Of the tracks left in a round, t
 played since they were queued go before the repeats. The turn goes to whoever has waited longest and
 has a track that may play. Among their tracks, it avoids the artist who has just played, and looks
 ahead so as not to leave one artist's tracks together at the end, or at the start of the next round.
+Where that leaves a choice, it takes a song that wasn't among the last five to start, if there is one.
 
 `play` from stopped always begins a new round, though shuffle still remembers how long each person
 has waited, and what played last. A pause, a restart, or a `clear` after which the player never
@@ -117,9 +118,10 @@ minutes, or sooner if enough newer waits of that kind begin to fill half the ser
 ## Restarts
 With `--data FOLDER`, the server carries on from where it was, whether it was stopped, killed or lost
 power. It creates the folder if need be, and a new or empty one starts empty. It keeps the queue and
-its ids, the player, and shuffle's round, turns and picks, but not a connection's name or unfinished
-list. A folder from before there were picks opens with none. There's no going back, since a server
-from before then takes this one's `state` for damaged.
+its ids, the player, and shuffle's round, turns, picks and last five songs, but not a connection's
+name or unfinished list. A folder from before there were picks opens with none, and one from before
+the last five songs were kept opens with just the last. There's no going back, since those older
+servers take this one's `state` for damaged.
 
 A change is on the disk before any caller learns of it, and a list is kept whole or not at all. The
 folder has one file, `state`, of under 200 KB, which each save replaces.
@@ -187,6 +189,8 @@ Only tested:
 - Looking ahead. It sees no further than the next round's first track, and its search is bounded, so
   it may miss an order that separates every artist. As far as it sees, the tests find no better
   order for up to seven entries, or for one person. It takes no account of picks.
+- That a song which wasn't among the last five to start wins a tie. That those five are remembered is
+  proved.
 - That the server brings the player up to the real time, both unasked and before each request.
 
 **Picks.** All that's proved of shuffle above holds whoever has a pick. Also proved:

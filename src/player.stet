@@ -212,6 +212,10 @@ fn usual_choice(history: History, queued: [Entry], edit rng: random.Rng) -> Entr
 
   var choices = history.choices(queued)
   rng.shuffle(edit choices)
+
+  // The look-ahead takes the first of those that it rates equally, so recent tracks go last.
+  recent = history.recent()
+  choices.sort_by_int(choice => if recent.has(choice.track) { 1 } else { 0 })
   spacing.best_choice(history, queued, choices)
 }
 

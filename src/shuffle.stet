@@ -9,6 +9,8 @@ import ./queue { Entry, Person }
 // Anyone whose last turn is longer ago than this counts as new, so that names don't pile up.
 const remembered_turns = 1000
 
+const recent_count = 5
+
 // What has played, whether or not shuffle was on. It's kept by track and by person, and not in the
 // entries, so removing a song and adding it again doesn't earn it a second play in the round.
 pub type History {
@@ -17,8 +19,10 @@ pub type History {
   pub readonly turn_count: Size = 0,
   last_turns: Map<Person, Size> = Map(),
   played_up_to: Map<TrackId, Int> = Map(),  // the newest id in the queue when each last started
+  before_previous: List<TrackId> = [],      // the rest of the recent tracks
 }
   claim every _, turn in @last_turns { turn <= @turn_count }
+  claim @before_previous.size < recent_count
 
 pub History is Bytes
 
@@ -42,6 +46,11 @@ pub fn History.is_before_id(self, id: Int) -> Bool {
 
 pub fn History.previous_artist(self) -> Artist? { @previous.map(track => catalog.artist_of(track)) }
 
+// The last few tracks to start, oldest first.
+pub fn History.recent(self) -> List<TrackId> {
+  if @previous is some(track) { @before_previous + [track] } else { [] }
+}
+
 pub fn History.with_new_round(take self) -> History {
   // Nothing has been heard, but the turns and what played last are still remembered.
   claim result.heard.is_empty() and identical(result, History { ..old self, heard: result.heard })
@@ -56,6 +65,7 @@ pub fn History.record(edit self, queued: [Entry], entry: Entry) {
   if @is_round_over(queued) { @heard.clear() }
   @heard.add(entry.track)
   if queued.map(other => other.id).max() is some(newest) { @played_up_to[entry.track] = newest }
+  @before_previous = copy @recent().last_items(recent_count - 1)
   @previous = entry.track
   @turn_count += 1
   @last_turns[entry.owner] = @turn_count
@@ -156,6 +166,8 @@ spec fn History.is_new(self, queued: [Entry], track: TrackId) -> Bool {
 // Whether this is what `before` should become when `entry` starts.
 pub spec fn History.is_after(self, before: History, queued: [Entry], entry: Entry) -> Bool {
   @previous == entry.track
+    // The last five to start are remembered.
+    and @recent() == before.recent().last_items(4) + [entry.track]
     // A track stays heard for as long as any queued track isn't.
     and every track: TrackId {
       @heard.has(track)
