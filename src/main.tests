@@ -530,6 +530,36 @@ test "with shuffle off, a pick is kept until play reaches it" {
   })
 }
 
+// e1 is bob's copy of the song that ann has as e2.
+fn add_shared_song() {
+  _ = send("a", "name bob\nadd t1\nname ann\nadd t1\nadd t6\nadd t11\n")
+}
+
+test "a pick ends when someone else's copy of its song starts, which wakes a waiter" {
+  with_server(() => {
+    add_shared_song()
+    expect send("a", "play\nshuffle on\npick e2\n") == "ok\nok\nok\n"
+    expect start_tracks("skip", 2).map(play => play.0).sorted() == ["e3", "e4"]
+    expect picked_ids() == "e2"
+
+    version = current_version()
+    expect send("w", "wait shuffle\n") == ""
+    expect send("a", "skip\n") == "ok\n" and current_id() == "e1"
+    expect receive("w") == "changed\tshuffle\nversion\t{version + 1}\nok\n"
+    expect picked_ids() == ""
+  })
+}
+
+test "with shuffle off, a pick ends at the next start of its song too" {
+  with_server(() => {
+    add_shared_song()
+    expect send("a", "pick e2\nplay\n") == "ok\nok\n" and current_id() == "e1"
+    expect picked_ids() == ""
+    expect send("a", "pick e2\n") == "ok\n" and picked_ids() == "e2"
+    expect send("a", "skip\n") == "ok\n" and current_id() == "e2" and picked_ids() == ""
+  })
+}
+
 test "a pick leaves the queue with its entry, and a failed list makes none" {
   with_server(() => {
     add_three_each()
