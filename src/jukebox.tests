@@ -97,7 +97,8 @@ fn Model.start_next(edit self, chosen: Entry?) {
   @current = entry
   @seconds_left = catalog.track(entry.track).length.seconds()
   @plays.push(entry)
-  @picks.retain((_, picked) => picked != entry.id)
+  copies = entries.filter(other => other.track == entry.track).map(other => other.id)
+  @picks.retain((_, picked) => not copies.has(picked))
   @mark_after(entry.id)
 }
 

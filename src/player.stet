@@ -182,6 +182,13 @@ fn Player.skip(edit self, only_id: Int?, now: MonotonicTime) {
 fn Player.start_next(edit self, now: MonotonicTime) {
   claim @has_moved_on(old self, now)
 
+  // No pick outlasts the start of its song, whoever's copy that is.
+  claim if @playback.current() is some(entry) {
+    every other in @queue.entries {
+      if @queue.picked_ids.has(other.id) { other.track != entry.track }
+    }
+  }
+
   // A pick never earns a turn. It only takes the place of a song of its owner's.
   claim if @is_shuffled and @playback.current() is some(entry) {
     usual_choice.calls.size == 1
