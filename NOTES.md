@@ -29,6 +29,7 @@
 15. Every whole request that reaches the server is run, even if I hang up without reading, unless a
     bad request or a shutdown comes first.
 16. When play begins from stopped, the round includes every queued song.
+17. A pick never outlasts the next start of its song.
 
 ## Other rules
 - To a search, an accent is any combining mark, whether it arrives joined to its letter, as in é, or
@@ -57,9 +58,8 @@
   one choice each time, as with one person's six songs by six artists, every round has the same order.
 - Shuffle decides whose turn it is, and looks ahead, as if nobody had a pick. So a pick wins no tie,
   and the song before it isn't chosen to suit it.
-- A pick is of one entry. It stays if another copy of its song starts, though under shuffle it then
-  waits for the next round. If it starts first, that's the song's play in this round for everyone.
-- Picking the current entry is for the next time that it starts. Ending a pause isn't a start.
+- Picking the song that's playing is for the next time that it starts. Ending a pause isn't a start,
+  and nor is carrying on after a restart.
 - Moving a pick isn't a change to `shuffle`. Nor is a list that leaves the picks as they were, even
   if it makes one and then plays it.
 - With shuffle off, play goes on from the current entry's place, even if it has been moved. If it has

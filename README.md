@@ -97,9 +97,10 @@ stops, doesn't end a round.
 
 **Picks.** When shuffle gives someone a turn, it plays their pick in place of the song that it would
 have chosen for them. Picks have no say in whose turn it is. Anyone may pick any entry, with no name,
-and that replaces its owner's last pick. A pick lasts until its entry next starts or leaves the
-queue, wherever it's moved. With shuffle off, picks are kept, but play follows the queue's order.
-Making, replacing or ending one is a change to the topic `shuffle`.
+and that replaces its owner's last pick. Wherever it's moved, a pick lasts until it leaves the queue
+or its song next starts, even from another entry. With shuffle off, picks are kept and end in the
+same way, but play follows the queue's order. Making, replacing or ending one is a change to the
+topic `shuffle`.
 
 Shuffle's rules come first. So it plays its own choice, and **the pick waits for a later turn,** if:
 - its track has already played in this round,
@@ -196,7 +197,7 @@ Only tested:
 **Picks.** All that's proved of shuffle above holds whoever has a pick. Also proved:
 - Nobody has more than one pick, and a pick is always an entry of theirs that's in the queue.
 - `pick` makes that entry its owner's pick, and leaves the queue and everyone else's picks alone. A
-  pick ends just when it's replaced, or its entry starts or leaves the queue.
+  pick ends just when it's replaced, its entry leaves the queue, or any copy of its song starts.
 - A pick never puts its owner ahead of someone who has waited longer and has a track that may play.
 - On a person's turn, their pick plays whenever shuffle's rules allow it.
 

@@ -201,10 +201,11 @@ test "a pick plays if the turn has to repeat its artist, even if it closed the l
   expect player.next_ids(1) == [3]
 }
 
-test "a pick outlasts the start of another copy of its song" (seed: u64) {
-  var player = shuffled_after([("ann", 1), ("ann", 6), ("bob", 6)], 1, seed)
-  player.run(:change_queue(:pick(2)))
-  expect player.next_ids(1) == [3] and player.queue.pick_of("ann")?.id == 2
+test "a song's start ends everyone's picks of it, and no others" (seed: u64) {
+  songs = [("ann", 1), ("cat", 11), ("dan", 16), ("ann", 6), ("bob", 6), ("cat", 6), ("dan", 21)]
+  var player = shuffled_after(songs, 3, seed)
+  for id in [4, 6, 7] { player.run(:change_queue(:pick(id))) }
+  expect player.next_ids(1) == [5] and player.queue.picks().map(pick => pick.id) == [7]
 }
 
 test "picking the current entry leaves it playing, and lasts until it starts again" {

@@ -80,12 +80,17 @@ pub fn Queue.pick_of(self, person: Person) -> Entry? {
   @entries.first_where(entry => @picked_ids.has(entry.id) and entry.owner == person)
 }
 
-// Notes that the entry at this position is starting to play, and returns it.
+// Notes that the entry at this position is starting to play, and returns it. That ends every pick
+// of its song.
 pub fn Queue.start(edit self, position: Size) -> Entry {
-  @started_id = @entries[position].id
+  claim result == @entries[position] and @is_after_start(old self, result)
+
+  entry = @entries[position]
+  @started_id = entry.id
   @resume_at = position + 1
-  @picked_ids.swap_remove(@entries[position].id)
-  @entries[position]
+  copies = @entries.filter(other => other.track == entry.track)
+  for other in copies { @picked_ids.swap_remove(other.id) }
+  entry
 }
 
 // Returns the id of the entry that was added, if any.
@@ -245,8 +250,8 @@ pub spec fn Queue.is_after_start(self, before: Queue, entry: Entry) -> Bool {
     and @next_id == before.next_id
     and @started_id == entry.id
     and @entries.get(@resume_at - 1) == entry
-    and every id: Int {
-      @picked_ids.has(id) == (before.picked_ids.has(id) and id != entry.id)
+    and every other in @entries {
+      @picked_ids.has(other.id) == (before.picked_ids.has(other.id) and other.track != entry.track)
     }
 }
 
