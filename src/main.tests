@@ -58,6 +58,28 @@ test "a search ignores accents, and its rows keep the catalog's spelling" {
   })
 }
 
+test "a search takes curly apostrophes for straight ones, and any space between its words" {
+  notice = "track\tt50\t236\tJuniper Vale\tTwo Weeks' Notice\nok\n"
+  rain = "track\tt12\t289\tMira Okafor\tRain on the Skylight\n"
+    + "track\tt13\t231\tMira Okafor\tLast Train Home\nok\n"
+  (words, rows) = each(
+    ("weeks’", notice),
+    ("weeks‘", notice),
+    ("rain\u{a0}okafor", rain),
+    ("rain\u{202f}okafor", rain),
+    ("rain\u{3000}okafor", rain),
+  )
+  with_server(() => { expect send("a", "search {words}\n") == rows })
+}
+
+test "names that differ by the kind of apostrophe are two people" {
+  with_server(() => {
+    _ = send("a", "name o’neil\nadd t1\nname o'neil\nadd t6\n")
+    expect send("a", "pick e1\npick e2\npicks\n")
+      == "ok\nok\npick\te1\to’neil\npick\te2\to'neil\nok\n"
+  })
+}
+
 test "callers share one queue, which shows who added each entry" {
   with_server(() => {
     expect send("a", "name Ann\nadd t2\n") == "ok\nadded\te1\nok\n"
