@@ -1,3 +1,5 @@
+import ./request
+
 test search {
   ["toner"]                      => [2]
   ["RAIN"]                       => [12, 13, 48]
@@ -81,5 +83,23 @@ test "every mark that Unicode can split from a letter is ignored, in a word or a
     expect search(["ra{mark}in"]) == [12, 13, 48]
     expect search(["rain", "{mark}"]) == [12, 13, 48]
     expect search(["{mark}"]) == search([])
+  }
+}
+
+// Unicode's White_Space, apart from the line feed that ends a request.
+const white_space = "\t\u{b}\u{c}\r \u{85}\u{a0}\u{1680}\u{2000}\u{2001}\u{2002}\u{2003}\u{2004}"
+  + "\u{2005}\u{2006}\u{2007}\u{2008}\u{2009}\u{200a}\u{2028}\u{2029}\u{202f}\u{205f}\u{3000}"
+
+test "any track's words can be pasted in any order, with any spaces and apostrophes" {
+  apostrophe = each("'", "‘", "’")
+  for id in 1..=track_count {
+    words = plain_label(id).words().map(word => Text(word)).reversed()
+    for space in white_space.chars {
+      for gap in ["{space}", "{space} {space}"] {
+        pasted = "{gap}{words.join(gap)}{gap}".replace("'", apostrophe)
+        expect request.parse("search {pasted}") is some(:search(sought))
+          and search(sought) == plain_search(words)
+      }
+    }
   }
 }

@@ -15,6 +15,8 @@ expect parse("wait") == :wait(Topic.all.map(topic => topic), none)
 expect parse("wait player queue player since 7") == :wait([:queue, :player], 7)
 expect parse("wait since") fails BadRequest { .. }
 expect parse("wait since -1") fails BadRequest { .. }
+expect parse("add t1\u{a0}1") fails BadRequest { message: "a track is t1 to t60" }
+expect parse("search\u{a0}rain") fails BadRequest { message: "unknown command" }
 expect parse("name ZOË") == :name("zoë")
 
 test "a number that's out of range, or of the wrong kind, is rejected" {
