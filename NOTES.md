@@ -34,6 +34,8 @@
 ## Other rules
 - To a search, an accent is any combining mark, whether it arrives joined to its letter, as in é, or
   after it. A letter that Unicode can't split is a letter of its own, so `tømas` doesn't find Tomas.
+- Only the words that are sought are split at Unicode's white space. The word `search` itself has to
+  be followed by ASCII white space, like any command's.
 - A word that's nothing but accents is left out of a search.
 - A search's rows keep the catalog's spelling and order.
 - Coworkers trust each other. A name is taken at its word, and anyone may edit anyone's entries.

@@ -51,7 +51,7 @@ before it uses an entry id.**
 | Command | What it does | Rows in the reply |
 |-|-|-|
 | `name NAME` | Says who you are, which `add` needs. Case is ignored, but accents count | |
-| `search [WORD...]` | Finds tracks with every word in their artist or title. Case and accents are ignored | `track TRACK SECONDS ARTIST TITLE` |
+| `search [WORD...]` | Finds tracks with every word in their artist or title. Case and accents are ignored, ‘ and ’ match ', and any Unicode white space separates the words | `track TRACK SECONDS ARTIST TITLE` |
 | `queue` | Lists the queue | `entry POSITION ENTRY OWNER TRACK SECONDS ARTIST TITLE` |
 | `status` | Shows the player | `state playing\|paused\|stopped`, `current ENTRY OWNER TRACK SECONDS ARTIST TITLE` and `elapsed SECONDS` unless it's stopped, `shuffle on\|off`, `version VERSION` |
 | `add TRACK [POSITION]` | Enqueues a track, by default at the end | `added ENTRY` |
@@ -250,7 +250,8 @@ Only tested:
 and in the catalog's order.
 
 Only tested: that a word matches just when it's somewhere in the track's artist or title, whatever
-the case and accents, and that a letter such as ø isn't taken for o.
+the case, accents and kind of apostrophe, that a letter such as ø isn't taken for o, and where one
+word ends and the next begins.
 
 Callers who act at once or don't read their replies, the limits on lines, lists, names and silence,
 and shutting down are only tested. No rule rests on a check at run time.

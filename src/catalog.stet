@@ -92,7 +92,8 @@ pub fn track(id: TrackId) -> read Track { tracks[id - 1] }
 pub fn artist_of(id: TrackId) -> Artist { track(id).artist }
 
 // Returns the tracks that have each of the words somewhere in their artist or title, whatever the
-// case and accents. A word that's only accents has an empty key, which every label contains.
+// case, accents and apostrophes. A word that's only accents has an empty key, which every label
+// contains.
 pub fn search(words: [Text]) -> List<TrackId> {
   claim every id: TrackId {
     result.has(id) == words.all(word => has_key(id, search_key(word)))
@@ -118,12 +119,13 @@ fn has_key(id: TrackId, key: Str) -> Bool { labels[id - 1].contains(key) }
 
 const labels: List<Text> = tracks.map(each => search_key("{each.artist.title} {each.title}"))
 
-// Drops accents and case. text_search.fold won't do, since it also takes ø for o. The accents go
-// first, because folding case turns one of them, U+0345, into a letter.
+// Drops accents and case, and straightens apostrophes. text_search.fold won't do, since it also
+// takes ø for o. The accents go first, because folding case turns one of them, U+0345, into a
+// letter.
 fn search_key(text: Str) -> Text {
   var plain = ""
   for char in unicode.nfd(text).chars {
-    if not is_accent(char) { plain.push_char(char) }
+    if char is '‘' | '’' { plain.add("'") } else if not is_accent(char) { plain.push_char(char) }
   }
 
   unicode.name_key(plain)

@@ -59,7 +59,7 @@ pub fn parse(line: [u8]) -> Request? {
 fn parse_arguments(verb: Verb, arguments: [Str]) -> Request? {
   match (verb, arguments) {
     (:ping, []) => :ping
-    (:search, _) => :search(arguments.map(word => Text(word)))
+    (:search, _) => :search(unicode.words(arguments.join(" ")).map(word => Text(word)))
     (:name, [name]) => :name(parse_name(name))
     (:queue, []) => :show_queue
     (:add, [track]) => edit_request(:add(parse_track(track), none))
