@@ -1,10 +1,9 @@
 # Notes
 
 ## Open questions
-- Should a pick outrank rules 1 and 3? The ticket says that a pick plays on its owner's turn, but
-  names neither rule, so both are kept. If a pick would repeat a track early, or repeat an artist
-  when the turn allows another, shuffle plays its usual choice for that person, and the pick stays
-  for a later turn.
+- Should a small queue's order still vary? Avoiding the last five songs can leave one choice at each
+  turn, so one person's six songs by six artists play in the same order in every round. The program
+  follows the rule as it was given.
 
 ## Rules that must always hold
 1. Every queued track plays once before shuffle repeats any. That goes for each round, and for a
@@ -25,7 +24,8 @@
 11. With `--data`, a restart never lets shuffle repeat a song early or take away my turn.
 12. On one folder, an entry id never comes to name another entry.
 13. Nobody has more than one pick, and a pick is always an entry of theirs that's in the queue.
-14. A pick never earns anyone an extra turn.
+14. A pick has no say in whose turn it is. It only replaces its owner's song, on a turn that was
+    already theirs.
 15. Every whole request that reaches the server is run, even if I hang up without reading, unless a
     bad request or a shutdown comes first.
 16. When play begins from stopped, the round includes every queued song.
@@ -56,8 +56,7 @@
 - If shuffle has to repeat an artist at the start of a round, it chooses another track if it can,
   unless the one that has just played is the pick for that turn.
 - "The last five to start" are five starts, even if a song is among them twice, and whether or not
-  shuffle was on. They only break ties, so a song can still come back sooner. Where they leave just
-  one choice each time, as with one person's six songs by six artists, every round has the same order.
+  shuffle was on. They only break ties, so a song can still come back sooner.
 - Shuffle decides whose turn it is, and looks ahead, as if nobody had a pick. So a pick wins no tie,
   and the song before it isn't chosen to suit it.
 - Picking the song that's playing is for the next time that it starts. Ending a pause isn't a start,

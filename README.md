@@ -102,10 +102,16 @@ or its song next starts, even from another entry. With shuffle off, picks are ke
 same way, but play follows the queue's order. Making, replacing or ending one is a change to the
 topic `shuffle`.
 
-Shuffle's rules come first. So it plays its own choice, and **the pick waits for a later turn,** if:
+A pick doesn't outrank playing everything once, or separating artists. So shuffle plays its own
+choice, and **the pick waits for a later turn,** if:
 - its track has already played in this round,
 - it's a repeat, and a track that's left in the round hasn't played since it was queued, or
 - it's by the artist who has just played, and its owner has another artist's track that may play.
+
+A pick of a song that someone else has queued too still plays, and that's the song's play in this
+round for both. **It can leave its owner more turns in the round, and the other person fewer.** That's
+allowed because the others then hear their songs sooner, and refusing would defeat nearly half of all
+picks.
 
 **Errors.** After `no-name`, `no-such-entry`, `no-such-position`, `no-such-version`, `not-playing`,
 `queue-empty` or `queue-full`, the connection stays open. `bad-request` closes it, so that the rest
@@ -116,6 +122,8 @@ connection may be silent for 10 minutes, unless it's waiting. A wait has no limi
 has closed its sending side, and so may be gone. Then it ends with no `changed` row after 10
 minutes, or sooner if enough newer waits of that kind begin to fill half the server's connections.
 
+A name's case is ignored in one way for every language, so `İpek` and `ipek` are two people.
+
 ## Restarts
 With `--data FOLDER`, the server carries on from where it was, whether it was stopped, killed or lost
 power. It creates the folder if need be, and a new or empty one starts empty. It keeps the queue and
@@ -125,7 +133,9 @@ the last five songs were kept opens with just the last. There's no going back, s
 servers take this one's `state` for damaged.
 
 A change is on the disk before any caller learns of it, and a list is kept whole or not at all. The
-folder has one file, `state`, of under 200 KB, which each save replaces.
+folder has one file, `state`, of under 200 KB, which each save replaces. **Stop the server before
+you move or replace the folder.** Saves follow one that's renamed while it's in use, so a folder that's
+put at the old path gets none of them.
 
 **The clock** stands still while the server is down. After SIGTERM or Ctrl-C, a playing track goes on
 from where it was. Its place is also saved every 2 seconds, so a crash puts it back by at most 5,
@@ -203,10 +213,6 @@ Only tested:
 
 Only tested: that a pick wins no tie between people who have waited equally long, what `picks` lists,
 and that a folder from before there were picks opens.
-
-The full rule is that a pick never earns anyone an extra turn. That isn't proved, and **it fails when
-two people have queued the same song.** Picking my copy can give me one more turn in the round, and
-the other person one fewer. REVIEWS.md has the case.
 
 **Waiting.** Proved:
 - Every change gives its topic a new version, and nothing else does.

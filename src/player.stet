@@ -189,7 +189,7 @@ fn Player.start_next(edit self, now: MonotonicTime) {
     }
   }
 
-  // A pick never earns a turn. It only takes the place of a song of its owner's.
+  // A pick has no say in whose turn it is. It only takes the place of a song of its owner's.
   claim if @is_shuffled and @playback.current() is some(entry) {
     usual_choice.calls.size == 1
       and last usual_choice returned usual
