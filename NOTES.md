@@ -1,10 +1,5 @@
 # Notes
 
-## Open questions
-- Should a small queue's order still vary? Avoiding the last five songs can leave one choice at each
-  turn, so one person's six songs by six artists play in the same order in every round. The program
-  follows the rule as it was given.
-
 ## Rules that must always hold
 1. Every queued track plays once before shuffle repeats any. That goes for each round, and for a
    song that's added late, unless it has already played in the round under way.

@@ -91,6 +91,10 @@ has a track that may play. Among their tracks, it avoids the artist who has just
 ahead so as not to leave one artist's tracks together at the end, or at the start of the next round.
 Where that leaves a choice, it takes a song that wasn't among the last five to start, if there is one.
 
+Not hearing a song again soon matters more than a new order, so **a small queue can play in the same
+order in every round.** One person's six songs by six artists do, and so do five people's two songs
+each, by ten artists.
+
 `play` from stopped always begins a new round, though shuffle still remembers how long each person
 has waited, and what played last. A pause, a restart, or a `clear` after which the player never
 stops, doesn't end a round.
