@@ -12,11 +12,26 @@ pub fn receive(connection: Str) -> Text { send(connection, "") }
 
 pub fn is_closed(connection: Str) -> Bool { write_bytes(connection, "", 1s).is_closed() }
 
-// The ids of the queue's entries, as in "e2 e1".
-pub fn queued_ids() -> Text {
-  rows = send("observer", "queue\n")
-  rows.lines().filter_map(row => row.split('\t').get(2)).join(" ")
+// An entry as a caller is shown it, in a row of `queue` or `status`.
+pub data ShownEntry { id: Text, owner: Text, track: Text, length: Duration }
+
+fn parse_entry(fields: Str) -> ShownEntry? {
+  [id, owner, track, seconds, ..] = fields.split('\t').list() else return none
+  ShownEntry { id, owner, track, length: 1s * (try seconds.to_int()) }
 }
+
+// The entries in a reply to `queue`.
+pub fn entries_in(reply: Str) -> List<ShownEntry> {
+  reply.lines().filter_map(row => {
+    (_position, fields) = (try row.strip_prefix("entry\t")).cut('\t')
+    parse_entry(try fields)
+  })
+}
+
+pub fn queued() -> List<ShownEntry> { entries_in(send("observer", "queue\n")) }
+
+// The ids of the queue's entries, as in "e2 e1".
+pub fn queued_ids() -> Text { queued().map(entry => entry.id).join(" ") }
 
 // The ids of the picks, as in "e3 e5".
 pub fn picked_ids() -> Text {
@@ -37,10 +52,6 @@ pub fn status(label: Str) -> Text? {
   Text(try rows.lines().filter_map(row => row.strip_prefix("{label}\t")).first())
 }
 
-pub fn current_id() -> Text {
-  (status("current") else panic("the player stopped")).cut('\t').0
-}
-
 pub fn version_in(reply: Str) -> Int {
   reply.lines().filter_map(row => row.strip_prefix("version\t")?.to_int()).first()
     else panic("the reply has no version")
@@ -48,15 +59,13 @@ pub fn version_in(reply: Str) -> Int {
 
 pub fn current_version() -> Int { version_in(send("observer", "status\n")) }
 
-// The current entry's id, owner and track.
-pub fn current() -> (Text, Text, Text) {
+pub fn current() -> ShownEntry {
   row = status("current") else panic("the player stopped")
-  [id, owner, track, ..] = row.split('\t').list() else panic("the row is too short")
-  (id, owner, track)
+  parse_entry(row) else panic("the row isn't an entry")
 }
 
 // Sends `first` and then skips, until this many entries have started, and returns those.
-pub fn start_tracks(first: Str, count: Int) -> List<(Text, Text, Text)> {
+pub fn start_tracks(first: Str, count: Int) -> List<ShownEntry> {
   List.filled_by(count, i => {
     expect send("a", if i == 0 { "{first}\n" } else { "skip\n" }) == "ok\n"
     current()
@@ -72,9 +81,9 @@ pub fn replace_finished_queue(is_stopped: Bool) {
   _ = send("a", "name ann\nadd t16\nadd t21\nadd t26\nname bob\nadd t1\nadd t6\nadd t11\n")
 }
 
-pub fn expect_six_in_turn(played: [(Text, Text, Text)]) {
-  expect played.map(play => play.0).sorted().join(" ") == "e4 e5 e6 e7 e8 e9"
-  for i in 1..played.size { expect played[i].1 != played[i - 1].1 }
+pub fn expect_six_in_turn(played: [ShownEntry]) {
+  expect played.map(play => play.id).sorted().join(" ") == "e4 e5 e6 e7 e8 e9"
+  for i in 1..played.size { expect played[i].owner != played[i - 1].owner }
 }
 
 // Queues ten artists' tracks, five for ann and five for bob, and switches shuffle on.
@@ -85,11 +94,11 @@ pub fn shuffle_five_each() {
 
 // Each round of ten has every song, the owners alternate, and no song comes back with fewer than
 // five others in between.
-pub fn expect_spread_out(played: [(Text, Text, Text)]) {
-  tracks = played.map(play => play.2)
+pub fn expect_spread_out(played: [ShownEntry]) {
+  tracks = played.map(play => play.track)
   for round in tracks.chunks(10) { expect Set.of(round).size == 10 }
   for i in 1..played.size {
-    expect played[i].1 != played[i - 1].1
+    expect played[i].owner != played[i - 1].owner
     expect not tracks[..i].last_items(5).has(tracks[i])
   }
 }

@@ -4,9 +4,9 @@ import net
 import tasks
 import server/scenarios { checkpoint, close, kill, send_sigterm, start, wait, write_bytes }
 import ./callers {
-  add_three_each, current_id, current_version, expect_six_in_turn, expect_spread_out, is_closed,
-  picked_ids, queued_ids, receive, replace_finished_queue, send, shuffle_five_each, start_tracks,
-  status, version_in,
+  add_three_each, current, current_version, entries_in, expect_six_in_turn, expect_spread_out,
+  is_closed, picked_ids, queued_ids, receive, replace_finished_queue, send, shuffle_five_each,
+  start_tracks, status, version_in,
 }
 import ./changes { Topic }
 
@@ -203,7 +203,7 @@ test "lists that are sent at once don't mix, and nobody sees half of one" {
     }))
 
     for answer in answers {
-      owners = answer.lines().filter_map(row => row.split('\t').get(3))
+      owners = entries_in(answer).map(entry => entry.owner)
       expect owners.size == 2 and owners[0] == owners[1]
     }
   })
@@ -436,11 +436,10 @@ test "shuffle takes turns as tracks end, and switching it is reported" {
 
     var owners = List<Text>(), tracks = Set<Text>()
     for _ in 0..6 {
-      current = status("current") else panic("the player stopped")
-      [_, owner, track, seconds, ..] = current.split('\t').list() else panic("the row is too short")
-      owners.push(owner)
-      tracks.add(track)
-      wait(Duration.from_seconds(seconds.to_int() else panic("the length isn't a number")))
+      playing = current()
+      owners.push(playing.owner)
+      tracks.add(playing.track)
+      wait(playing.length)
     }
 
     expect owners.join(" ") == "ann bob ann bob ann bob" and tracks.size == 6
@@ -458,7 +457,7 @@ test "play from stopped begins a new round, in which people take turns" {
 test "a clear doesn't end the round if the player never stops" {
   with_server(() => {
     replace_finished_queue(is_stopped: false)
-    expect start_tracks("skip", 6).map(play => play.1).join(" ") == "ann ann ann bob bob bob"
+    expect start_tracks("skip", 6).map(play => play.owner).join(" ") == "ann ann ann bob bob bob"
   })
 }
 
@@ -466,7 +465,7 @@ test "play from stopped separates artists, counting the one who played last" {
   with_server(() => {
     _ = send("a", "name cy\nadd t1\nadd t2\nadd t3\nshuffle on\nplay\nskip\nskip\nclear\nskip\n")
     _ = send("a", "add t1\nadd t2\nadd t3\nadd t6\nadd t7\nadd t8\n")
-    tracks = start_tracks("play", 6).map(play => play.2)
+    tracks = start_tracks("play", 6).map(play => play.track)
     expect [tracks[0], tracks[2], tracks[4]].sorted() == ["t6", "t7", "t8"]
     expect [tracks[1], tracks[3], tracks[5]].sorted() == ["t1", "t2", "t3"]
   })
@@ -492,8 +491,7 @@ test "Zoë and Zoe are two people, each with a turn of their own" {
     _ = send("b", "add t26\nadd t31\nadd t36\nplay\nshuffle on\n")
     var owners = List<Text>()
     for _ in 0..8 {
-      current = status("current") else panic("the player stopped")
-      owners.push(current.split('\t').get(1) else panic("the row is too short"))
+      owners.push(current().owner)
       expect send("a", "skip\n") == "ok\n"
     }
 
@@ -515,19 +513,19 @@ test "shuffle plays each person's pick on their turn" {
   with_server(() => {
     add_three_each()
     expect send("a", "pick e3\npick e5\nshuffle on\nplay\n") == "ok\n".repeat(4)
-    first = current_id()
+    first = current().id
     expect send("a", "skip\n") == "ok\n"
-    expect [first, current_id()].sorted() == ["e3", "e5"] and picked_ids() == ""
+    expect [first, current().id].sorted() == ["e3", "e5"] and picked_ids() == ""
   })
 }
 
 test "a pick waits for its owner's turn" {
   with_server(() => {
     add_three_each()
-    expect send("a", "play\nshuffle on\npick e3\n") == "ok\nok\nok\n" and current_id() == "e1"
+    expect send("a", "play\nshuffle on\npick e3\n") == "ok\nok\nok\n" and current().id == "e1"
     expect send("a", "skip\n") == "ok\n" and picked_ids() == "e3"
-    expect current_id() is "e4" | "e5" | "e6"
-    expect send("a", "skip\n") == "ok\n" and current_id() == "e3"
+    expect current().id is "e4" | "e5" | "e6"
+    expect send("a", "skip\n") == "ok\n" and current().id == "e3"
   })
 }
 
@@ -539,16 +537,16 @@ test "a pick that starts as a track ends wakes a waiter" {
     expect write_bytes("w", "", 1s).bytes() == "music-queue\t{version}\n"
     expect write_bytes("w", "wait shuffle\n", 4m).bytes()
       == "changed\tshuffle\nversion\t{version + 1}\nok\n"
-    expect current_id() == "e6" and picked_ids() == ""
+    expect current().id == "e6" and picked_ids() == ""
   })
 }
 
 test "with shuffle off, a pick is kept until play reaches it" {
   with_server(() => {
     add_three_each()
-    expect send("a", "pick e3\nplay\n") == "ok\nok\n" and current_id() == "e1"
-    expect send("a", "skip\n") == "ok\n" and current_id() == "e2" and picked_ids() == "e3"
-    expect send("a", "skip\n") == "ok\n" and current_id() == "e3" and picked_ids() == ""
+    expect send("a", "pick e3\nplay\n") == "ok\nok\n" and current().id == "e1"
+    expect send("a", "skip\n") == "ok\n" and current().id == "e2" and picked_ids() == "e3"
+    expect send("a", "skip\n") == "ok\n" and current().id == "e3" and picked_ids() == ""
   })
 }
 
@@ -561,12 +559,12 @@ test "a pick ends when someone else's copy of its song starts, which wakes a wai
   with_server(() => {
     add_shared_song()
     expect send("a", "play\nshuffle on\npick e2\n") == "ok\nok\nok\n"
-    expect start_tracks("skip", 2).map(play => play.0).sorted() == ["e3", "e4"]
+    expect start_tracks("skip", 2).map(play => play.id).sorted() == ["e3", "e4"]
     expect picked_ids() == "e2"
 
     version = current_version()
     expect send("w", "wait shuffle\n") == ""
-    expect send("a", "skip\n") == "ok\n" and current_id() == "e1"
+    expect send("a", "skip\n") == "ok\n" and current().id == "e1"
     expect receive("w") == "changed\tshuffle\nversion\t{version + 1}\nok\n"
     expect picked_ids() == ""
   })
@@ -575,10 +573,10 @@ test "a pick ends when someone else's copy of its song starts, which wakes a wai
 test "with shuffle off, a pick ends at the next start of its song too" {
   with_server(() => {
     add_shared_song()
-    expect send("a", "pick e2\nplay\n") == "ok\nok\n" and current_id() == "e1"
+    expect send("a", "pick e2\nplay\n") == "ok\nok\n" and current().id == "e1"
     expect picked_ids() == ""
     expect send("a", "pick e2\n") == "ok\n" and picked_ids() == "e2"
-    expect send("a", "skip\n") == "ok\n" and current_id() == "e2" and picked_ids() == ""
+    expect send("a", "skip\n") == "ok\n" and current().id == "e2" and picked_ids() == ""
   })
 }
 

@@ -7,9 +7,9 @@ import server/scenarios {
   send_sigterm, set_disk_fault, start, wait, write_bytes, write_file,
 }
 import ./callers {
-  add_three_each, current, current_id, current_version, expect_six_in_turn, expect_spread_out,
-  picked_ids, queued_ids, receive, replace_finished_queue, send, shuffle_five_each, start_tracks,
-  status, version_in,
+  ShownEntry, add_three_each, current, current_version, entries_in, expect_six_in_turn,
+  expect_spread_out, picked_ids, queued, queued_ids, receive, replace_finished_queue, send,
+  shuffle_five_each, start_tracks, status, version_in,
 }
 import ./main
 
@@ -65,14 +65,15 @@ test "the queue, the player and the ids are kept through restarts" {
       == "entry\t1\te3\tbob\tt11\t254\tMira Okafor\tWindow Seat\n"
         + "entry\t2\te1\tann\tt1\t187\tPaper Jam\tTray Two Is Empty\n"
         + "entry\t3\te2\tann\tt6\t132\tThe Standups\tNo Blockers\nok\n"
-    expect status("state") == "paused" and current().0 == "e3"
+    expect status("state") == "paused" and current().id == "e3"
     expect status("elapsed") == "7" and status("shuffle") == "off"
 
     expect send("a", "skip\nremove e1\n") == "ok\nok\n"
     restart(how)
     expect queued_ids() == "e3 e2"
-    expect status("state") == "paused" and current() == ("e1", "ann", "t1")
-    expect send("a", "skip\n") == "ok\n" and current().0 == "e2"
+    expect status("state") == "paused"
+    expect current() is ShownEntry { id: "e1", owner: "ann", track: "t1", .. }
+    expect send("a", "skip\n") == "ok\n" and current().id == "e2"
 
     expect send("a", "name ann\nclear\n") == "ok\nok\n"
     restart(how)
@@ -122,15 +123,15 @@ test "shuffle keeps its round and its turns through restarts" {
   with_server(() => {
     _ = send("a", "name ann\nadd t1\nadd t6\n")
     _ = send("b", "name bob\nadd t11\nadd t16\nshuffle on\nplay\n")
-    var played: List<(Text, Text, Text)> = [current()]
+    var played: List<ShownEntry> = [current()]
     for i in 0..3 {
       restart(how)
       expect send("a", "skip\n") == "ok\n"
       played.push(current())
-      expect played[i + 1].1 != played[i].1
+      expect played[i + 1].owner != played[i].owner
     }
 
-    expect Set.of(played.map(play => play.2)).size == 4
+    expect Set.of(played.map(play => play.track)).size == 4
   })
 }
 
@@ -163,7 +164,7 @@ test "a pick is kept through a restart, and so is its end" {
     expect send("a", "play\nshuffle on\npick e6\n") == "ok\nok\nok\n"
     restart(how)
     expect send("a", "picks\n") == "pick\te6\tbob\nok\n"
-    expect send("a", "skip\n") == "ok\n" and current_id() == "e6"
+    expect send("a", "skip\n") == "ok\n" and current().id == "e6"
     restart(how)
     expect picked_ids() == ""
   })
@@ -180,8 +181,8 @@ test "a folder that was saved before there were picks opens with none" {
     send_sigterm()
     write_file("var/music/state", codec.from_base64(state_before_picks) else panic("it's base64"))
     start_again()
-    expect queued_ids() == "e1 e2 e3 e4 e5 e6" and current_id() == "e1" and picked_ids() == ""
-    expect send("a", "list\npick e3\npick e6\nskip\nend\n") == "ok\n" and current_id() == "e6"
+    expect queued_ids() == "e1 e2 e3 e4 e5 e6" and current().id == "e1" and picked_ids() == ""
+    expect send("a", "list\npick e3\npick e6\nskip\nend\n") == "ok\n" and current().id == "e6"
   })
 }
 
@@ -198,12 +199,12 @@ test "the clock stands still while the server is down" {
     resumed = checkpoint()
     place = elapsed()
     expect if how == :sigterm { place == 8 } else { 3 <= place <= 8 }
-    expect status("state") == "playing" and current().0 == "e1"
+    expect status("state") == "playing" and current().id == "e1"
 
     _ = send("w", "wait\n")
     expect write_bytes("w", "", 1m).bytes().starts_with("changed\tplayer\nversion")
     expect (checkpoint().at - resumed.at - (20 - place) * 1000).abs() <= 300
-    expect current().0 == "e2"
+    expect current().id == "e2"
   })
 }
 
@@ -239,7 +240,7 @@ test "a track that starts with nobody connected is saved at once" {
     close("a")
     wait(7s)
     restart(:power_loss)
-    expect current().0 == "e3"
+    expect current().id == "e3"
   })
 }
 
@@ -280,7 +281,7 @@ test "a script that has hung up takes turns with other callers, and a shutdown s
     expect since.exit_codes() == [0] and checkpoint().at - since.at <= 5000
     set_disk_fault(:ok)
     start_again()
-    owners = send("a", "queue\n").lines().filter_map(row => Text(try row.split('\t').get(3)))
+    owners = queued().map(entry => entry.owner)
     expect owners.count(owner => owner == "bob") == 1
     expect owners.last() == "ann" and owners.size < 100
   })
@@ -400,9 +401,7 @@ test "callers who act at once during slow saves lose none of each other's change
 
 // The ids of this person's entries in a reply to `queue`.
 fn ids_of(owner: Str, rows: Str) -> List<Text> {
-  rows.lines()
-    .filter(row => row.split('\t').get(3) == owner)
-    .filter_map(row => Text(try row.split('\t').get(2)))
+  entries_in(rows).filter(entry => entry.owner == owner).map(entry => entry.id)
 }
 
 test "whatever fails, what anyone was told of is kept, and a list is kept whole or not at all" {
@@ -429,7 +428,7 @@ test "whatever fails, what anyone was told of is kept, and a list is kept whole 
 
     if seen.contains("version\t") { expect current_version() > version_in(seen) }
     expect send("a", "name cy\nadd t4\n") == "ok\nadded\te{kept.lines().size}\nok\n"
-    expect current() == ("e1", "ann", "t1")
+    expect current() is ShownEntry { id: "e1", owner: "ann", track: "t1", .. }
   })
 }
 
@@ -441,6 +440,6 @@ test "whatever fails while the server stops and starts, nothing is lost" {
     simulate(() => start([]))
 
     restart(:power_loss)
-    expect queued_ids() == "e1 e2" and current().0 == "e1" and current_version() > version
+    expect queued_ids() == "e1 e2" and current().id == "e1" and current_version() > version
   })
 }
