@@ -1,5 +1,11 @@
-// What callers do in a scene, for main.tests and restart.tests.
+// What the scenes in this folder share. A scene runs the real main on a simulated network, clock
+// and disk, so a wait takes no time and a race can be repeated.
 import server/scenarios { write_bytes }
+import /src/main
+
+pub fn with_server(scenario: fn()) {
+  scenarios.run(main.main, settings: ["--listen", "127.0.0.1:8090"], scenario)
+}
 
 // Sends text on the named connection, which stays open, and returns what arrives within a second,
 // apart from a greeting. A reply takes 100 ms of the simulated time.

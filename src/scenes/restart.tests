@@ -1,4 +1,4 @@
-// These tests run the real main with `--data`, on a simulated network, clock and disk.
+// With `--data`: what a restart keeps, and what happens when the disk fails.
 import codec
 import net
 import tasks
@@ -11,11 +11,11 @@ import ./callers {
   expect_spread_out, picked_ids, queued, queued_ids, receive, replace_finished_queue, send,
   shuffle_five_each, start_tracks, status, version_in,
 }
-import ./main
+import /src/main
 
 with scenarios
 
-fn with_server(scenario: fn()) {
+fn with_saving_server(scenario: fn()) {
   scenarios.run(
     main.main,
     settings: ["--listen", "127.0.0.1:8090", "--data", "var/music"],
@@ -54,7 +54,7 @@ fn restart(how: Stop) {
 
 test "the queue, the player and the ids are kept through restarts" {
   how = each(Stop.all)
-  with_server(() => {
+  with_saving_server(() => {
     _ = send("a", "name ann\nadd t1\nadd t6\n")
     _ = send("b", "name bob\nadd t11 1\nplay\n")
     wait(7s)
@@ -100,7 +100,7 @@ test "the queue, the player and the ids are kept through restarts" {
 }
 
 test "a run that changes nothing still uses up its version" {
-  with_server(() => {
+  with_saving_server(() => {
     for _ in 0..3 {
       version = current_version()
       move_clock(-24h)
@@ -111,7 +111,7 @@ test "a run that changes nothing still uses up its version" {
 }
 
 test "an id is used up even by a list that leaves the queue as it was" {
-  with_server(() => {
+  with_saving_server(() => {
     expect send("a", "name ann\nlist\nadd t1\nremove e1\nend\n") == "ok\nadded\te1\nok\n"
     restart(:power_loss)
     expect send("b", "name bob\nadd t2\n") == "ok\nadded\te2\nok\n"
@@ -120,7 +120,7 @@ test "an id is used up even by a list that leaves the queue as it was" {
 
 test "shuffle keeps its round and its turns through restarts" {
   how = each(Stop.all)
-  with_server(() => {
+  with_saving_server(() => {
     _ = send("a", "name ann\nadd t1\nadd t6\n")
     _ = send("b", "name bob\nadd t11\nadd t16\nshuffle on\nplay\n")
     var played: List<ShownEntry> = [current()]
@@ -137,7 +137,7 @@ test "shuffle keeps its round and its turns through restarts" {
 
 test "play from stopped begins a new round after a restart too" {
   how = each(Stop.all)
-  with_server(() => {
+  with_saving_server(() => {
     replace_finished_queue(is_stopped: true)
     restart(how)
     expect_six_in_turn(start_tracks("play", 6))
@@ -145,7 +145,7 @@ test "play from stopped begins a new round after a restart too" {
 }
 
 test "a song doesn't come back soon after a restart between rounds" {
-  with_server(() => {
+  with_saving_server(() => {
     shuffle_five_each()
     var played = start_tracks("play", 10)
     for _ in 1..20 {
@@ -159,7 +159,7 @@ test "a song doesn't come back soon after a restart between rounds" {
 
 test "a pick is kept through a restart, and so is its end" {
   how = each(Stop.all)
-  with_server(() => {
+  with_saving_server(() => {
     add_three_each()
     expect send("a", "play\nshuffle on\npick e6\n") == "ok\nok\nok\n"
     restart(how)
@@ -177,7 +177,7 @@ const state_before_picks =
     + "FQVDYm9iGBoGQ2JvYsLSnYMBF9hds7kBAUNhbm4AhXMRMDEJx4bfGfIBYkNhbm4BYgEGAWEBAQj+WvA="
 
 test "a folder that was saved before there were picks opens with none" {
-  with_server(() => {
+  with_saving_server(() => {
     send_sigterm()
     write_file("var/music/state", codec.from_base64(state_before_picks) else panic("it's base64"))
     start_again()
@@ -190,7 +190,7 @@ fn elapsed() -> Int { status("elapsed")?.to_int() else panic("the player stopped
 
 test "the clock stands still while the server is down" {
   how = each(Stop.all)
-  with_server(() => {
+  with_saving_server(() => {
     _ = send("a", "name ann\nadd t59\nadd t1\nplay\n")
     wait(8s)
     stop(how)
@@ -210,7 +210,7 @@ test "the clock stands still while the server is down" {
 
 test "a crash never puts a track forward, or back by more than 5 seconds" {
   played = each(500ms, 1.8s, 5.2s, 7.7s, 61s)
-  with_server(() => {
+  with_saving_server(() => {
     _ = send("a", "name ann\nadd t1\nplay\n")
     close("a")
     wait(played)
@@ -220,7 +220,7 @@ test "a crash never puts a track forward, or back by more than 5 seconds" {
 }
 
 test "a paused track keeps its place to a fraction of a second" {
-  with_server(() => {
+  with_saving_server(() => {
     _ = send("a", "name ann\nadd t57\nadd t1\nplay\n")
     wait(3.5s)
     _ = send("a", "pause\n")  // With the time for a reply, 1.4 of its 5 seconds are left.
@@ -235,7 +235,7 @@ test "a paused track keeps its place to a fraction of a second" {
 }
 
 test "a track that starts with nobody connected is saved at once" {
-  with_server(() => {
+  with_saving_server(() => {
     _ = send("a", "name ann\nadd t56\nadd t57\nadd t1\nplay\n")
     close("a")
     wait(7s)
@@ -245,7 +245,7 @@ test "a track that starts with nobody connected is saved at once" {
 }
 
 test "no song is used up while the server is slow to stop or to start" {
-  with_server(() => {
+  with_saving_server(() => {
     _ = send("a", "name ann\nadd t59\nplay\n")
     wait(8s)
     set_disk_fault(:slow(100ms))
@@ -267,7 +267,7 @@ test "no song is used up while the server is slow to stop or to start" {
 }
 
 test "a script that has hung up takes turns with other callers, and a shutdown stops it" {
-  with_server(() => {
+  with_saving_server(() => {
     set_disk_fault(:slow(100ms))
     script = net.connect("127.0.0.1", 8090)
     _ = script.next()
@@ -288,7 +288,7 @@ test "a script that has hung up takes turns with other callers, and a shutdown s
 }
 
 test "saving a track's place isn't a change, but failing to ends the server" {
-  with_server(() => {
+  with_saving_server(() => {
     _ = send("a", "name ann\nadd t1\nplay\n")
     version = current_version()
     _ = send("w", "wait\n")
@@ -303,7 +303,7 @@ test "saving a track's place isn't a change, but failing to ends the server" {
 }
 
 test "a second server can't use the folder, and the first goes on" {
-  with_server(() => {
+  with_saving_server(() => {
     second = run_other_server("var/music")
     expect second.exit_code == 1 and second.stdout == ""
     expect second.stderr.contains("the data folder is in use by another server")
@@ -315,7 +315,7 @@ test "a second server can't use the folder, and the first goes on" {
 }
 
 test "a plain file isn't used as the folder" {
-  with_server(() => {
+  with_saving_server(() => {
     write_file("notes", "milk")
     other = run_other_server("notes")
     expect other.exit_code == 1 and other.stdout == "" and other.stderr.contains("notes")
@@ -324,7 +324,7 @@ test "a plain file isn't used as the folder" {
 }
 
 test "damaged data stops the server, and is left as it was" {
-  with_server(() => {
+  with_saving_server(() => {
     _ = send("a", "name ann\nadd t1\n")
     send_sigterm()
     saved = read_file_bytes("var/music/state") else panic("nothing was saved")
@@ -338,7 +338,7 @@ test "damaged data stops the server, and is left as it was" {
 }
 
 test "the server doesn't start on a full disk, and leaves all of the folder's files alone" {
-  with_server(() => {
+  with_saving_server(() => {
     _ = send("a", "name ann\nadd t1\n")
     write_file("var/music/notes", "milk")
     send_sigterm()
@@ -354,7 +354,7 @@ test "the server doesn't start on a full disk, and leaves all of the folder's fi
 
 test "a save that fails ends the server, and nobody is told of its change" {
   fault: scenarios.DiskFault = each(:full, :error)
-  with_server(() => {
+  with_saving_server(() => {
     _ = send("a", "name ann\nadd t1\n")
     _ = send("w", "wait\n")
     since = checkpoint()
@@ -370,7 +370,7 @@ test "a save that fails ends the server, and nobody is told of its change" {
 
 test "nobody learns of a change while it's being saved" {
   request = each("queue\n", "status\n", "wait\n", "remove e1\n")
-  with_server(() => {
+  with_saving_server(() => {
     _ = send("a", "name ann\nadd t1\n")
     version = current_version()
     set_disk_fault(:slow(5s))
@@ -385,7 +385,7 @@ test "nobody learns of a change while it's being saved" {
 }
 
 test "callers who act at once during slow saves lose none of each other's changes" {
-  with_server(() => {
+  with_saving_server(() => {
     _ = send("a", "name ann\nadd t56\nplay\n")
     set_disk_fault(:slow(400ms))
     simulate(only: [], () => {
@@ -405,7 +405,7 @@ fn ids_of(owner: Str, rows: Str) -> List<Text> {
 }
 
 test "whatever fails, what anyone was told of is kept, and a list is kept whole or not at all" {
-  with_server(() => {
+  with_saving_server(() => {
     _ = send("a", "name ann\nadd t1\nplay\n")
     _ = send("b", "name bob\n")
     list = "list\nadd t2\nadd t3\nend\n"
@@ -433,7 +433,7 @@ test "whatever fails, what anyone was told of is kept, and a list is kept whole 
 }
 
 test "whatever fails while the server stops and starts, nothing is lost" {
-  with_server(() => {
+  with_saving_server(() => {
     _ = send("a", "name ann\nadd t1\nadd t2\nplay\n")
     version = current_version()
     move_clock(-24h)
