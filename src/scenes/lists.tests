@@ -1,7 +1,7 @@
 // List mode.
 import tasks
-import server/scenarios { close }
-import ./callers { entries_in, queued_ids, send, status, with_server }
+import server/scenarios { close, write_bytes }
+import ./callers { current_version, entries_in, queued_ids, send, status, with_server }
 
 with scenarios
 
@@ -43,6 +43,17 @@ test "no part of a list is run if it's canceled, cut off or malformed" {
     expect send("a", text) == answer
     close("a")
     expect queued_ids() == "e1"
+  })
+}
+
+test "the replies before a malformed list arrive ahead of its error, and nothing after it is run" {
+  with_server(() => {
+    first = current_version()
+    answer = write_bytes("a", "name ann\nadd t1\nlist\nadd t6\nname bob\nend\nadd t11\n", 1s)
+    expect answer.bytes()
+      == "music-queue\t{first}\nok\nadded\te1\nok\n"
+        + "error bad-request: that command can't be in a list\n"
+    expect answer.is_closed() and queued_ids() == "e1"
   })
 }
 

@@ -3,7 +3,7 @@ import tasks
 import server/scenarios { write_bytes }
 import ./callers {
   add_three_each, current, current_version, picked_ids, queued_ids, receive, send, start_tracks,
-  with_server,
+  status, with_server,
 }
 
 with scenarios
@@ -35,6 +35,15 @@ test "a pick waits for its owner's turn" {
     expect send("a", "skip\n") == "ok\n" and picked_ids() == "e3"
     expect current().id is "e4" | "e5" | "e6"
     expect send("a", "skip\n") == "ok\n" and current().id == "e3"
+  })
+}
+
+test "a skip to a pick ends it, even while the player is paused" {
+  with_server(() => {
+    _ = send("a", "name ann\nadd t1\nadd t6\nadd t11\n")
+    expect send("a", "play\npause\nshuffle on\npick e3\nskip\n") == "ok\n".repeat(5)
+    expect status("state") == "paused" and current().id == "e3" and status("elapsed") == "0"
+    expect picked_ids() == ""
   })
 }
 
@@ -89,6 +98,15 @@ test "with shuffle off, a pick ends at the next start of its song too" {
   })
 }
 
+test "a pick of the song that's playing outlasts the removal of the copy that started" {
+  with_server(() => {
+    _ = send("a", "name ann\nadd t1\nname bob\nadd t1\n")
+    expect send("a", "play\npick e2\nremove e1\n") == "ok\nok\nok\n"
+    expect current().id == "e1" and picked_ids() == "e2"
+    expect send("a", "skip\n") == "ok\n" and current().id == "e2" and picked_ids() == ""
+  })
+}
+
 test "a pick leaves the queue with its entry, and a failed list makes none" {
   with_server(() => {
     add_three_each()
@@ -128,6 +146,16 @@ test "replacing or ending a pick is a change to shuffle, and keeping it isn't" {
     _ = send("a", "pick e1\npick e5\n")
     rows = send("w", "{request}\nwait\nping\n")
     expect rows.lines().filter_map(row => row.strip_prefix("changed\t")).join(" ") == topics
+  })
+}
+
+test "a list that makes a pick and then plays it isn't a change to shuffle" {
+  with_server(() => {
+    _ = send("a", "name ann\nadd t1\nadd t6\n")
+    first = current_version()
+    expect send("w", "list\npick e1\nplay\nend\nwait\n")
+      == "ok\nchanged\tplayer\nversion\t{first + 1}\nok\n"
+    expect picked_ids() == ""
   })
 }
 

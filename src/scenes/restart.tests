@@ -176,13 +176,32 @@ const state_before_picks =
   "gubome8erjGEmWhkBoRnTGaMrstm7oQLPPWj48+r7QcBAaYDARfYXbO5AQFDYW5uBgJDYW5uCwNDYW5uEARDYm9i"
     + "FQVDYm9iGBoGQ2JvYsLSnYMBF9hds7kBAUNhbm4AhXMRMDEJx4bfGfIBYkNhbm4BYgEGAWEBAQj+WvA="
 
+fn restart_from(base64_state: Str) {
+  send_sigterm()
+  write_file("var/music/state", codec.from_base64(base64_state) else panic("it's base64"))
+  start_again()
+}
+
 test "a folder that was saved before there were picks opens with none" {
   with_saving_server(() => {
-    send_sigterm()
-    write_file("var/music/state", codec.from_base64(state_before_picks) else panic("it's base64"))
-    start_again()
+    restart_from(state_before_picks)
     expect queued_ids() == "e1 e2 e3 e4 e5 e6" and current().id == "e1" and picked_ids() == ""
     expect send("a", "list\npick e3\npick e6\nskip\nend\n") == "ok\n" and current().id == "e6"
+  })
+}
+
+// The first server that kept the last five songs saved this. ann had added t1, t6, t11, t16, t21
+// and t26, and sent `play`, five skips, `pause`, `shuffle on` and `pick e2`.
+const state_with_last_five =
+  "gubome8e8A15KnZkBoRnTGaMrstm7oUcJQs89aPjz6vtYQIHBgamAwEX2F2zuQEBQ2FubgYCQ2FubgsDQ2FubhAE"
+    + "Q2FubhUFQ2FubhgaBkNhbm7C0p2DARfYXbO5GBoGQ2Fubhn0AYZzEcgsMDEJx4bfGfIYGkQGCxAVYkNhbm4GbAEG"
+    + "BgYLBhAGFQYYGgYGZgEGCxAVGBoBIbhRww=="
+
+test "a folder that an earlier server saved keeps its pick and its last five songs" {
+  with_saving_server(() => {
+    restart_from(state_with_last_five)
+    expect status("state") == "paused" and current().id == "e6" and picked_ids() == "e2"
+    expect start_tracks("skip", 6).map(play => play.id).join(" ") == "e2 e1 e3 e4 e5 e6"
   })
 }
 

@@ -1,8 +1,8 @@
 // Rounds, turns and artists under shuffle.
 import server/scenarios { wait }
 import ./callers {
-  current, current_version, expect_six_in_turn, expect_spread_out, receive, replace_finished_queue,
-  send, shuffle_five_each, start_tracks, status, with_server,
+  ShownEntry, current, current_version, expect_six_in_turn, expect_spread_out, receive,
+  replace_finished_queue, send, shuffle_five_each, start_tracks, status, with_server,
 }
 
 with scenarios
@@ -57,5 +57,44 @@ test "a song doesn't come back soon after the end of a round" {
   with_server(() => {
     shuffle_five_each()
     expect_spread_out(start_tracks("play", 2000))
+  })
+}
+
+const six_artists: List<Text> = ["t1", "t6", "t11", "t16", "t21", "t26"]
+
+fn add_tracks(owner: Str, tracks: [Text]) {
+  _ = send("a", "name {owner}\n{tracks.map(track => "add {track}\n").join("")}")
+}
+
+fn expect_same_rounds(played: [ShownEntry], round_size: Int) {
+  first = played[..round_size]
+  expect Set.of(first.map(play => play.track)).size == round_size
+  for round in played.chunks(round_size) { expect round == first }
+}
+
+test "one person's six songs by six artists play in the same order in every round" {
+  with_server(() => {
+    add_tracks("ann", six_artists)
+    _ = send("a", "shuffle on\n")
+    expect_same_rounds(start_tracks("play", 18), round_size: 6)
+  })
+}
+
+test "five people's two songs each, by ten artists, play in the same order in every round" {
+  with_server(() => {
+    for i in 0..5 { add_tracks("p{i}", ["t{10 * i + 1}", "t{10 * i + 6}"]) }
+    _ = send("a", "shuffle on\n")
+    expect_same_rounds(start_tracks("play", 30), round_size: 10)
+  })
+}
+
+test "the last five songs count, though they played with shuffle off and the player has stopped" {
+  with_server(() => {
+    add_tracks("ann", six_artists)
+    _ = start_tracks("play", 6)
+    expect send("a", "clear\nskip\n") == "ok\nok\n" and status("state") == "stopped"
+    add_tracks("ann", six_artists.reversed())
+    _ = send("a", "shuffle on\n")
+    expect start_tracks("play", 6).map(play => play.track) == six_artists
   })
 }
