@@ -4,7 +4,6 @@ import ./catalog
 import ./queue { Edit, Entry, Person, Queue }
 import ./refusal { Refusal }
 import ./shuffle { History }
-import ./spacing
 
 // Playback holds its own copy of the entry, so a track plays on even if it leaves the queue.
 pub type Playback =
@@ -178,7 +177,7 @@ fn Player.skip(edit self, only_id: Int?, now: MonotonicTime) {
   @start_next(now)
 }
 
-// Every track that plays is chosen here. A paused player stays paused.
+// Every track starts here. A paused player stays paused.
 fn Player.start_next(edit self, now: MonotonicTime) {
   claim @has_moved_on(old self, now)
 
@@ -191,8 +190,8 @@ fn Player.start_next(edit self, now: MonotonicTime) {
 
   // A pick has no say in whose turn it is. It only takes the place of a song of its owner's.
   claim if @is_shuffled and @playback.current() is some(entry) {
-    usual_choice.calls.size == 1
-      and last usual_choice returned usual
+    shuffle.usual_choice.calls.size == 1
+      and last shuffle.usual_choice returned usual
       and entry.owner == usual.owner
       and (entry == usual or (old @queue).picked_ids.has(entry.id))
   }
@@ -202,34 +201,16 @@ fn Player.start_next(edit self, now: MonotonicTime) {
     return
   }
 
-  position = if @is_shuffled { @next_shuffled() } else { @queue.next_in_order() }
+  position = if @is_shuffled {
+    chosen = shuffle.next_entry(@history, @queue, edit @rng)
+    @queue.entries.find(chosen) else panic("shuffle only chooses what's queued")
+  } else {
+    @queue.next_in_order()
+  }
+
   entry = @queue.start(position)
   @history.record(@queue.entries, entry)
   @playback = if @playback is :paused(_, _) { :paused(entry, 0s) } else { :playing(entry, now) }
-}
-
-fn Player.next_shuffled(edit self) -> Size {
-  usual = usual_choice(@history, @queue.entries, edit @rng)
-  @queue.entries.find(@pick_in_place_of(usual)) else panic("shuffle only chooses what's queued")
-}
-
-// What shuffle would play if nobody had a pick. This settles whose turn it is.
-fn usual_choice(history: History, queued: [Entry], edit rng: random.Rng) -> Entry {
-  claim history.is_fair(queued, result)
-
-  var choices = history.choices(queued)
-  rng.shuffle(edit choices)
-
-  // The look-ahead takes the first of those that it rates equally, so recent tracks go last.
-  recent = history.recent()
-  choices.sort_by_int(choice => if recent.has(choice.track) { 1 } else { 0 })
-  spacing.best_choice(history, queued, choices)
-}
-
-// Its owner's pick, or else `usual` itself. A pick that would break a rule of shuffle has to wait.
-fn Player.pick_in_place_of(self, usual: Entry) -> Entry {
-  pick = @queue.pick_of(usual.owner) else return usual
-  if @history.fair_entries(@queue.entries).has(pick) { pick } else { usual }
 }
 
 // Whether this is all that has to be kept of the player, as it is at this time.

@@ -8,7 +8,7 @@ fn choices_after(songs: [(Str, Int)], played: [Int]) -> List<Int> {
   queued = entries_of(songs)
   var history = new_history()
   for id in played { history.record(queued, queued[id - 1]) }
-  history.choices(queued).map(entry => entry.id)
+  history.avoid_last_track(history.fair_entries(queued)).map(entry => entry.id)
 }
 
 test "people take turns, and one who has run out waits for the next round" {
@@ -42,8 +42,8 @@ test "a song that hasn't played goes before repeats, whoever's turn it is" {
   for played in [1, 2, 0, 2, 0] { history.record(queued[..3], queued[played]) }
 
   // It's bob's turn, and queuing his song again doesn't make it new.
-  expect history.choices(queued[..3]) == [queued[1]]
-  expect history.choices(queued) == [queued[3]]
+  expect history.fair_entries(queued[..3]) == [queued[1]]
+  expect history.fair_entries(queued) == [queued[3]]
 }
 
 test "only the last thousand turns are remembered" {

@@ -1,7 +1,6 @@
-// Chooses among the entries that shuffle allows, by looking ahead through the round and to the
-// first track of the next. Without that, tracks by A, A and B could start with B, and leave the two
-// by A together. It only chooses among fair entries, so a mistake here can't break a rule of
-// shuffle.stet.
+// Shuffle's look-ahead, which sees through the round and to the first track of the next. Without
+// it, tracks by A, A and B could start with B, and leave the two by A together. It only chooses
+// among fair entries, so a mistake here can't make shuffle unfair.
 //
 // A "clash" is an artist playing twice running.
 import ./catalog { Artist, TrackId }
@@ -31,8 +30,9 @@ type Search {
   effort: Int = 0,
 }
 
-// Returns the first of `choices` that leads to the fewest clashes that the search can find.
-pub fn best_choice(history: History, queued: [Entry], choices: [Entry]) -> Entry {
+// Returns the choice that leads to the fewest clashes that the search can find. `choices` is in
+// order of preference, so of those that do equally well, the first wins.
+pub fn first_with_fewest_clashes(history: History, queued: [Entry], choices: [Entry]) -> Entry {
   require not choices.is_empty()
   claim choices.has(result)
 
@@ -123,7 +123,7 @@ fn Search.lowest_cost(edit self, songs: [Song], previous: Artist, to_beat: Int) 
   lowest
 }
 
-// What `History.choices` would allow.
+// What `History.fair_entries` would allow, of the songs that are left in the round.
 fn Search.next_songs(self, songs: [Song], previous: Artist) -> List<Song> {
   turn = songs.map(song => (song.is_repeat, @last_turns[song.owner])).min()
   in_turn = songs.filter(song => turn == (song.is_repeat, @last_turns[song.owner]))

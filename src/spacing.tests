@@ -1,5 +1,10 @@
 import random
 
+// What shuffle gives the look-ahead to choose among.
+fn candidates(history: History, queued: [Entry]) -> List<Entry> {
+  history.avoid_last_track(history.fair_entries(queued))
+}
+
 // Plays the first round, and returns how often an artist followed themselves.
 fn clashes_in_round(queued: [Entry], seed: u64) -> Int {
   history = shuffle.new_history()
@@ -13,9 +18,9 @@ fn tracks_left(history: History, queued: [Entry]) -> Int {
 fn clashes_in(play_count: Int, earlier: History, queued: [Entry], seed: u64) -> Int {
   var history = copy earlier, rng = random.new(seed), clashes = 0
   for _ in 0..play_count {
-    var choices = history.choices(queued)
+    var choices = candidates(history, queued)
     rng.shuffle(edit choices)
-    entry = best_choice(history, queued, choices)
+    entry = first_with_fewest_clashes(history, queued, choices)
     if history.previous_artist() == catalog.artist_of(entry.track) { clashes += 1 }
     history.record(queued, entry)
   }
@@ -53,7 +58,7 @@ fn last_play(played: [Entry], person: Person) -> Int {
 // Tries every order that shuffle's own rules allow.
 fn fewest_possible(play_count: Int, history: History, queued: [Entry]) -> Int {
   if play_count == 0 { return 0 }
-  outcomes = history.choices(queued).map(entry => {
+  outcomes = candidates(history, queued).map(entry => {
     var next = copy history
     next.record(queued, entry)
     clash = if history.previous_artist() == catalog.artist_of(entry.track) { 1 } else { 0 }
@@ -90,6 +95,14 @@ test "from any point, the rest of a small queue's round has the fewest clashes p
   }
 }
 
+test "of the choices that do equally well, the first wins" {
+  // Either of the first two entries can open, and the third has to come between them.
+  queued = entries_of([(0, 0), (0, 0), (0, 1)])
+  (first, second) = each((queued[0], queued[1]), (queued[1], queued[0]))
+  choices = [queued[2], first, second]
+  expect first_with_fewest_clashes(shuffle.new_history(), queued, choices) == first
+}
+
 test "a lone track is saved to come between two by one artist" (seed: u64) {
   expect clashes_in_round(entries_of([(0, 0), (0, 0), (0, 1)]), seed) == 0
 }
@@ -118,9 +131,9 @@ test "songs that were added late are ordered to suit the repeats that follow the
   for played in [0, 1, 1] { history.record(queued[..2], queued[played]) }
 
   // Both late songs go before the first entry, so the one that shares its artist has to lead.
-  var choices = history.choices(queued)
+  var choices = candidates(history, queued)
   rng.shuffle(edit choices)
-  expect best_choice(history, queued, choices) == queued[2]
+  expect first_with_fewest_clashes(history, queued, choices) == queued[2]
 }
 
 test "in a small queue, artists are separated whenever any fair order does it" (seed: u64) {
