@@ -13,14 +13,19 @@ import ./state { Lock, Shared }
 import ./storage { FolderStorage, Storage }
 import ./talk
 import ./waiting { HalfClosed }
+import ./wire
 
 // These are the only ways to change the jukebox, so no request gets round their claims.
 claim never uses shared_state.change except [state.run, state.catch_up]
 claim never uses shared_state.change except [state.commit]
 
-// Replies go through an Outbox, since one that failed here would stop the requests behind it.
+// Replies go through `wire.send`, since one that failed here would stop the requests behind it.
 claim never uses listener.Connection.send
 claim never uses listener.Connection.send_while_reading
+
+// So do waits for input, which mustn't begin while a reply is being held back.
+claim never uses listener.Connection.read_line except [wire.read_line]
+claim never uses listener.Connection.wait_for_input_or except [wire.wait_for_input_or]
 
 data Options is cli.Cli {
   listen: net.Address,  // where callers connect

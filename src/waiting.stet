@@ -1,9 +1,9 @@
 // Wait mode, in which a connection sleeps until something changes.
 import server/listener { Connection, EndReason }
 import ./changes { Topic, Watcher }
-import ./outbox { Outbox }
 import ./reply
 import ./state
+import ./wire { Outbox }
 
 // A caller that has closed its sending side may be listening, as nc and socat do, or may be gone.
 // Only a write can tell, so after this long it's sent a reply with no news.
@@ -27,7 +27,6 @@ fn Tickets.has_expired(self, ticket: Int) -> Bool { @issued - ticket >= @limit }
 // Sleeps until one of the topics has news or the caller begins a request, and returns the reply.
 pub fn wait(
   edit connection: Connection,
-  edit replies: Outbox,
   edit watcher: Watcher,
   topics: [Topic],
   since: Size?,
@@ -52,21 +51,19 @@ pub fn wait(
     }
   }
 
-  sleep(edit connection, edit replies, watcher, topics) catch :closed {
+  sleep(edit connection, watcher, topics) catch :closed {
     wait_half_closed(edit connection, watcher, topics)
   }
 
   reply.news(watcher.take_news(state.change_log(), topics))
 }
 
-fn sleep(edit connection: Connection, edit replies: Outbox, watcher: Watcher, topics: [Topic]) {
+fn sleep(edit connection: Connection, watcher: Watcher, topics: [Topic]) {
   loop {
     skip_whitespace(edit connection)
     if connection.buffered_size() > 0 or has_news(watcher, topics) { return }
-    replies.flush()
-    if replies.has_lost_reply { return }  // Nobody would hear the news.
-    connection.mark_idle()                // A shutdown doesn't wait for a sleeper.
-    _ = connection.wait_for_input_or(state.changed, forever, () => has_news(watcher, topics))
+    wire.wait_for_input_or(edit connection, state.changed, () => has_news(watcher, topics))
+    if Outbox.has_lost_reply() { return }
   }
 }
 
