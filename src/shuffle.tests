@@ -1,14 +1,11 @@
-// Tracks 1 to 5 are by one artist, 6 to 10 by the next, and so on.
-fn entries_of(songs: [(Str, Int)]) -> List<Entry> {
-  List.filled_by(songs.size, i => Entry { id: i + 1, owner: songs[i].0, track: songs[i].1 })
-}
+import ./samples { add_songs, anns, entries_of, ids, run, shuffled_after, start_tracks, tracks }
 
 // The ids that may play next, after the entries with these ids have played.
 fn choices_after(songs: [(Str, Int)], played: [Int]) -> List<Int> {
   queued = entries_of(songs)
   var history = new_history()
   for id in played { history.record(queued, queued[id - 1]) }
-  history.avoid_last_track(history.fair_entries(queued)).map(entry => entry.id)
+  ids(history.avoid_last_track(history.fair_entries(queued)))
 }
 
 test "people take turns, and one who has run out waits for the next round" {
@@ -51,4 +48,46 @@ test "only the last thousand turns are remembered" {
   for i in 0..1001 { history.record([], Entry { id: i, track: 1, owner: "p{i}" }) }
   expect history.last_turns.size == 1000
   expect history.last_turn("p0") == 0 and history.last_turn("p1") == 2
+}
+
+test "shuffle finishes the round that was begun in order, even if a song is added again" (
+  seed: u64,
+) {
+  var player = shuffled_after(anns([1, 6, 11, 16]), 2, seed)
+  run(edit player, :change_queue(:remove(1)))
+  add_songs(edit player, anns([1]))
+  expect ids(start_tracks(edit player, 2)).sorted() == [3, 4]
+}
+
+test "the player looks ahead, and saves other artists to come between one artist's tracks" (
+  seed: u64,
+) {
+  var player = shuffled_after(anns([1, 2, 3, 6, 11]), 0, seed)
+  played = tracks(start_tracks(edit player, 5))
+  expect [played[0], played[2], played[4]].sorted() == [1, 2, 3]
+}
+
+test "shuffle can play tracks in any order" {
+  orders = List.filled_by(100, seed => {
+    var player = shuffled_after(anns([1, 6, 11]), 0, u64(seed))
+    tracks(start_tracks(edit player, 3))
+  })
+
+  expect Set.of(orders).size == 6
+}
+
+test "a song that's added in a later round plays before any is repeated" (seed: u64) {
+  var player = shuffled_after(anns([1, 6, 11, 16]), 0, seed)
+  _ = start_tracks(edit player, 5)
+  add_songs(edit player, anns([21]))
+  expect tracks(start_tracks(edit player, 1)) == [21]
+}
+
+test "a new queue plays through before any repeat, though the last queue had its songs" (
+  seed: u64,
+) {
+  var player = shuffled_after(anns([1, 6]), 2, seed)
+  run(edit player, :change_queue(:clear))
+  add_songs(edit player, anns([1, 6, 11]))
+  expect tracks(start_tracks(edit player, 3)).sorted() == [1, 6, 11]
 }

@@ -1,4 +1,5 @@
 import random
+import ./samples { anns, entries_of }
 
 // What shuffle gives the look-ahead to choose among.
 fn candidates(history: History, queued: [Entry]) -> List<Entry> {
@@ -28,16 +29,18 @@ fn clashes_in(play_count: Int, earlier: History, queued: [Entry], seed: u64) -> 
   clashes
 }
 
-// Gives each (person, artist) a track of its own. An artist has five, and any more are left out.
-fn entries_of(songs: [(Int, Int)]) -> List<Entry> {
-  var entries = List<Entry>(), used = [0; 12]
-  for (person, artist) in songs {
-    if used[artist] == 5 { continue }
-    used[artist] += 1
-    entries.push(Entry { id: entries.size, track: artist * 5 + used[artist], owner: "p{person}" })
+// Gives each of these a track of its own by that artist. An artist has five, and any more are left
+// out.
+fn entries_by_artist(wanted: [(Person, Artist)]) -> List<Entry> {
+  var songs = List<(Str, Int)>(), used = [0; 12]
+  for (owner, artist) in wanted {
+    at = Int(artist)
+    if used[at] == 5 { continue }
+    used[at] += 1
+    songs.push((owner, at * 5 + used[at]))
   }
 
-  entries
+  entries_of(songs)
 }
 
 // Tries every order in which people take turns. `played` is in the order of play.
@@ -97,18 +100,18 @@ test "from any point, the rest of a small queue's round has the fewest clashes p
 
 test "of the choices that do equally well, the first wins" {
   // Either of the first two entries can open, and the third has to come between them.
-  queued = entries_of([(0, 0), (0, 0), (0, 1)])
+  queued = entries_of(anns([1, 2, 6]))
   (first, second) = each((queued[0], queued[1]), (queued[1], queued[0]))
   choices = [queued[2], first, second]
   expect first_with_fewest_clashes(shuffle.new_history(), queued, choices) == first
 }
 
 test "a lone track is saved to come between two by one artist" (seed: u64) {
-  expect clashes_in_round(entries_of([(0, 0), (0, 0), (0, 1)]), seed) == 0
+  expect clashes_in_round(entries_of(anns([1, 2, 6])), seed) == 0
 }
 
 test "a choice leaves room for someone who only has one artist" (seed: u64) {
-  songs = [(0, 0), (0, 1), (0, 2), (1, 0), (1, 0)]
+  songs = [("ann", 1), ("ann", 6), ("ann", 11), ("bob", 2), ("bob", 3)]
   expect clashes_in_round(entries_of(songs), seed) == 0
 }
 
@@ -116,17 +119,16 @@ test "it matters which of an artist's songs I play, if someone else has queued o
   seed: u64,
 ) {
   songs = [("ann", 9), ("ann", 10), ("bob", 3), ("cat", 3), ("cat", 2), ("cat", 6)]
-  queued = List.filled_by(songs.size, i => Entry { id: i, owner: songs[i].0, track: songs[i].1 })
-  expect clashes_in_round(queued, seed) == 0
+  expect clashes_in_round(entries_of(songs), seed) == 0
 }
 
 test "a round doesn't end with the artist who has to open the next" (seed: u64) {
-  queued = entries_of([(0, 0), (1, 0), (1, 1), (1, 2)])
+  queued = entries_of([("ann", 1), ("bob", 2), ("bob", 6), ("bob", 11)])
   expect clashes_in(12, shuffle.new_history(), queued, seed) == 0
 }
 
 test "songs that were added late are ordered to suit the repeats that follow them" (seed: u64) {
-  queued = entries_of([(0, 0), (0, 1), (0, 0), (0, 2)])
+  queued = entries_of(anns([1, 6, 2, 11]))
   var history = shuffle.new_history(), rng = random.new(seed)
   for played in [0, 1, 1] { history.record(queued[..2], queued[played]) }
 
@@ -139,7 +141,8 @@ test "songs that were added late are ordered to suit the repeats that follow the
 test "in a small queue, artists are separated whenever any fair order does it" (seed: u64) {
   var rng = random.new(seed)
   for _ in 0..20 {
-    queued = entries_of(List.filled_by(rng.between(2, 9), _ => (rng.below(3), rng.below(3))))
+    wanted = List.filled_by(rng.between(2, 9), _ => ("p{rng.below(3)}", Artist.all[rng.below(3)]))
+    queued = entries_by_artist(wanted)
     expect (clashes_in_round(queued, seed) == 0) == can_be_separated([], queued)
   }
 }
@@ -147,7 +150,9 @@ test "in a small queue, artists are separated whenever any fair order does it" (
 test "one person's queue has the fewest clashes possible, however long it is" (seed: u64) {
   var rng = random.new(seed)
   artist_count = rng.between(1, 12)
-  queued = entries_of(List.filled_by(rng.between(1, 99), _ => (0, rng.below(artist_count))))
+  queued = entries_by_artist(
+    List.filled_by(rng.between(1, 99), _ => ("ann", Artist.all[rng.below(artist_count)]))
+  )
   most =
     Artist.all.map(artist => queued.count(entry => catalog.artist_of(entry.track) == artist)).max()
   expect clashes_in_round(queued, seed)
@@ -156,5 +161,6 @@ test "one person's queue has the fewest clashes possible, however long it is" (s
 
 test "the whole catalog, dealt among four people, plays without a clash" (seed: u64) {
   var rng = random.new(seed)
-  expect clashes_in_round(entries_of(List.filled_by(60, i => (rng.below(4), i / 5))), seed) == 0
+  queued = entries_by_artist(List.filled_by(60, i => ("p{rng.below(4)}", Artist.all[i / 5])))
+  expect clashes_in_round(queued, seed) == 0
 }
