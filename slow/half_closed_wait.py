@@ -1,26 +1,19 @@
 #!/usr/bin/env python3
 # A wait whose caller has closed its sending side ends after ten minutes, so this takes that long.
 # Run it with the built server's path in PROGRAM, and a free port in PORT.
-import os
-import socket
-import subprocess
+import pathlib
+import sys
 import time
 
-port = int(os.environ["PORT"])
-server = subprocess.Popen(
-    [os.environ["PROGRAM"], "--listen", f"127.0.0.1:{port}"], stdout=subprocess.PIPE
-)
-try:
-    server.stdout.readline()
-    caller = socket.create_connection(("127.0.0.1", port), timeout=630)
-    replies = caller.makefile("rb")
-    first = int(replies.readline().removeprefix(b"music-queue\t"))
+sys.path.insert(0, str(pathlib.Path(__file__).resolve().parents[1] / "test"))
+from harness import Caller, running, stop
+
+with running() as server:
+    caller = Caller(timeout=630)
     began = time.monotonic()
-    caller.sendall(b"wait\n")
-    caller.shutdown(socket.SHUT_WR)
-    reply = replies.read()
-    assert reply == b"version\t%d\nok\n" % first, reply
+    caller.send("wait\n")
+    caller.finish_sending()
+    reply = caller.read_to_end()
+    assert reply == f"version\t{caller.greeted_version}\nok\n", reply
     assert 600 <= time.monotonic() - began <= 605
-finally:
-    server.terminate()
-    server.wait()
+    stop(server)

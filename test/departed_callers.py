@@ -1,69 +1,52 @@
 #!/usr/bin/env python3
 # Callers who have gone don't keep anyone out, wherever they left off. Those who have only closed
 # their sending side look the same to the server, and are still told of a change.
-import os
 import resource
-import socket
-import subprocess
 import time
 
-port = int(os.environ["PORT"])
+from harness import Busy, Caller, running, stop
+
 max_files = 1024  # the server's, so it has room for fewer connections than this
 patience_seconds = 15
 
 
-def connect():
+def admitted_caller():
     deadline = time.monotonic() + patience_seconds
     while True:
-        caller = socket.create_connection(("127.0.0.1", port), timeout=30)
-        greeting = caller.recv(100)
-        if greeting.startswith(b"music-queue\t"):
-            return caller
-
-        caller.close()
-        assert greeting.startswith(b"error busy"), greeting
-        assert time.monotonic() < deadline, "the server is full of callers who have gone"
-        time.sleep(0.1)
+        try:
+            return Caller(timeout=30)
+        except Busy:
+            assert time.monotonic() < deadline, "the server is full of callers who have gone"
+            time.sleep(0.1)
 
 
 def leave_after(request):
     for _ in range(max_files):
-        with connect() as caller:
-            caller.sendall(request)
-
-
-def read_to_end(caller):
-    with caller, caller.makefile("rb") as replies:
-        return replies.read()
+        with admitted_caller() as caller:
+            caller.send(request)
 
 
 def half_closed_waiter():
-    caller = connect()
-    caller.sendall(b"wait\n")
-    caller.shutdown(socket.SHUT_WR)
+    caller = admitted_caller()
+    caller.send("wait\n")
+    caller.finish_sending()
     return caller
 
 
-server = subprocess.Popen(
-    [os.environ["PROGRAM"], "--listen", f"127.0.0.1:{port}"],
-    stdout=subprocess.PIPE,
-    preexec_fn=lambda: resource.setrlimit(resource.RLIMIT_NOFILE, (max_files, max_files)),
-)
-try:
-    server.stdout.readline()
-    connected = connect()
-    connected.sendall(b"wait\n")
-    for request in [b"", b"pi", b"ping\n", b"list\nclear\n", b"wait\n", b"wait\n\n", b"wait\npi"]:
+with running(limit=(resource.RLIMIT_NOFILE, max_files)) as server:
+    connected = admitted_caller()
+    connected.send("wait\n")
+    for request in ["", "pi", "ping\n", "list\nclear\n", "wait\n", "wait\n\n", "wait\npi"]:
         leave_after(request)
 
     # There's still room for as many real waiters as an office could have.
     waiters = [half_closed_waiter() for _ in range(300)]
     time.sleep(2)
-    connect().sendall(b"shuffle on\n")
-    connected.shutdown(socket.SHUT_WR)
+    with admitted_caller() as changer:
+        changer.send("shuffle on\n")
+    connected.finish_sending()
     for waiter in [connected] + waiters:
-        reply = read_to_end(waiter)
-        assert reply.startswith(b"changed\tshuffle\n"), reply
-finally:
-    server.terminate()
-    server.wait()
+        with waiter:
+            reply = waiter.read_to_end()
+        assert reply.startswith("changed\tshuffle\n"), reply
+    stop(server)

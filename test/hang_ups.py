@@ -1,51 +1,40 @@
 #!/usr/bin/env python3
 # A script that sends its lines in one write, and closes without reading a reply, has them all run.
-import contextlib
 import itertools
-import os
 import random
-import socket
-import subprocess
 import tempfile
 import time
 
-address = ("127.0.0.1", int(os.environ["PORT"]))
+from harness import Caller, connect, running
+
 patience_seconds = 60
 
 
-@contextlib.contextmanager
-def running(options):
-    command = [os.environ["PROGRAM"], "--listen", "%s:%d" % address, *options]
-    with subprocess.Popen(command, stdout=subprocess.PIPE) as server:
-        try:
-            assert server.stdout.readline().startswith(b"listening")
-            yield
-        finally:
-            server.kill()
+def script_text(lines):
+    """ann's script, cut off before its last line's end. Running that line would empty the queue."""
+    whole_lines = "".join(f"{line}\n" for line in ["name ann", *lines])
+    unfinished_line = "clear"
+    return whole_lines + unfinished_line
 
 
-def encode(lines):
-    """The last line has no ending, so it's never run, but it does end a wait."""
-    return "\n".join([*lines, "clear"]).encode()
+def run_and_read_replies(lines):
+    with Caller() as script:
+        script.send(script_text(lines))
+        script.finish_sending()
+        script.read_to_end()
 
 
-def ask(lines):
-    with socket.create_connection(address, timeout=patience_seconds) as caller:
-        caller.sendall(encode(lines))
-        caller.shutdown(socket.SHUT_WR)
-        return caller.makefile().read().splitlines()
-
-
-def hang_up_after(lines, reads_greeting):
-    with socket.create_connection(address, timeout=patience_seconds) as script:
+def run_and_hang_up(lines, reads_greeting):
+    with connect() as script:
         if reads_greeting:
             assert script.recv(100).endswith(b"\n")
-        script.sendall(encode(lines))
+        script.sendall(script_text(lines).encode())
 
 
 def queued():
     """Returns each entry's id, owner and track, as in "e1 ann t6"."""
-    return [" ".join(row.split("\t")[2:5]) for row in ask(["queue"]) if row.startswith("entry")]
+    with Caller() as observer:
+        return [" ".join(row[2:5]) for row in observer.ask("queue")]
 
 
 def expect_soon(expected):
@@ -92,18 +81,19 @@ def random_script(rng):
 # Any script should leave the same queue as it does for a caller who reads every reply.
 for seed in range(30):
     script = random_script(random.Random(seed))
-    with running([]):
-        ask(["name ann", *script])
+    with running():
+        run_and_read_replies(script)
         cases.append(([], script, queued()))
 
 for case, has_data, reads_greeting in itertools.product(cases, [False, True], [False, True]):
     earlier, script, expected = case
     with tempfile.TemporaryDirectory() as folder:
-        options = ["--data", folder] if has_data else []
-        with running(options):
-            ask(["name bob", *earlier])
-            hang_up_after(["name ann", *script], reads_greeting)
+        with running(folder if has_data else None):
+            with Caller("bob") as bob:
+                for request in earlier:
+                    bob.ask(request)
+            run_and_hang_up(script, reads_greeting)
             expect_soon(expected)
         if has_data:
-            with running(options):
+            with running(folder):
                 assert queued() == expected

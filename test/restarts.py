@@ -4,52 +4,12 @@ import contextlib
 import os
 import random
 import resource
-import socket
 import subprocess
 import tempfile
 import threading
 import time
 
-port = int(os.environ["PORT"])
-
-
-def command(folder, listen_port=port):
-    return [os.environ["PROGRAM"], "--listen", f"127.0.0.1:{listen_port}", "--data", folder]
-
-
-@contextlib.contextmanager
-def running(folder, limit=None):
-    """Starts a server, with an optional (resource, value) limit, and kills it afterward."""
-    with subprocess.Popen(
-        command(folder),
-        stdout=subprocess.PIPE,
-        stderr=subprocess.PIPE,
-        preexec_fn=limit and (lambda: resource.setrlimit(limit[0], (limit[1], limit[1]))),
-    ) as server:
-        try:
-            assert server.stdout.readline().startswith(b"listening"), server.stderr.read()
-            yield server
-        finally:
-            server.kill()
-
-
-class Caller:
-    def __init__(self, name="ann"):
-        self.socket = socket.create_connection(("127.0.0.1", port), timeout=60)
-        self.replies = self.socket.makefile("r", encoding="utf-8")
-        self.replies.readline()
-        self.ask(f"name {name}")
-
-    def ask(self, request):
-        """Returns the reply's rows, each as a list of fields."""
-        self.socket.sendall(f"{request}\n".encode())
-        rows = []
-        while (line := self.replies.readline()) != "ok\n":
-            if not line:
-                raise ConnectionError()
-            assert not line.startswith("error"), line
-            rows.append(line.rstrip("\n").split("\t"))
-        return rows
+from harness import Caller, command, connect, running, stop
 
 
 def kills_lose_nothing(folder):
@@ -104,11 +64,10 @@ def largest_state_is_kept(folder):
 
 def orderly_stop_keeps_the_place(folder):
     with running(folder) as server:
-        caller = Caller()
+        caller = Caller("ann")
         caller.ask("list\nadd t59\nplay\nend")
         time.sleep(1)  # too soon for the place to have been saved by itself
-        server.terminate()
-        assert server.wait() == 0
+        stop(server)
     with running(folder):
         state, _, elapsed, *_ = Caller().ask("status")
         assert state[1] == "playing" and int(elapsed[1]) >= 1
@@ -119,16 +78,16 @@ def unusable_folders_are_refused(folder):
         for path in [folder, f"{folder}/state"]:
             other = subprocess.run(command(path, 0), capture_output=True, timeout=30)
             assert other.returncode == 1 and other.stderr and not other.stdout, other
-        Caller().ask("add t1")
+        Caller("ann").ask("add t1")
     with running(folder):
         assert len(Caller().ask("queue")) == 1
 
 
 def failed_save_ends_the_server(folder):
-    with running(folder, (resource.RLIMIT_FSIZE, 1000)) as server:
-        Caller().ask("add t1")
+    with running(folder, (resource.RLIMIT_FSIZE, 1000), stderr=subprocess.PIPE) as server:
+        Caller("ann").ask("add t1")
         with contextlib.suppress(ConnectionError):
-            Caller().ask("list\n" + "add t1\n" * 500 + "end")
+            Caller("ann").ask("list\n" + "add t1\n" * 500 + "end")
             raise AssertionError("a list that couldn't be saved got an ok")
         assert server.wait(30) == 1 and b"couldn't save" in server.stderr.read()
     with running(folder):
@@ -137,11 +96,11 @@ def failed_save_ends_the_server(folder):
 
 def full_server_can_still_open_its_file(folder):
     with running(folder, (resource.RLIMIT_NOFILE, 256)), contextlib.ExitStack() as crowd:
-        caller = Caller()
+        caller = Caller("ann")
         for _ in range(20):
             for _ in range(30):
                 with contextlib.suppress(ConnectionError):
-                    other = crowd.enter_context(socket.create_connection(("127.0.0.1", port)))
+                    other = crowd.enter_context(connect())
                     other.sendall(b"wait shuffle\n")
             caller.ask("add t1")
 
