@@ -4,17 +4,21 @@ part of shuffle
 // Anyone whose last turn is longer ago than this counts as new, so that names don't pile up.
 const remembered_turns = 1000
 
+// How many of the latest starts shuffle tries not to play again.
 const recent_count = 5
 
 // What has played, whether or not shuffle was on. It's kept by track and by person, and not in the
 // entries, so removing a song and adding it again doesn't earn it a second play in the round.
+//
+// The recent tracks are in two fields because this is saved. Older folders have only `previous`,
+// and still have to open with that track. `recent` and `push_recent` treat the two as one list.
 pub type History {
   pub readonly heard: Set<TrackId> = Set(),  // in this round
   pub readonly previous: TrackId? = none,
   pub readonly turn_count: Size = 0,
   last_turns: Map<Person, Size> = Map(),
   played_up_to: Map<TrackId, Int> = Map(),  // the newest id in the queue when each last started
-  before_previous: List<TrackId> = [],      // the rest of the recent tracks
+  before_previous: List<TrackId> = [],      // the recent tracks before `previous`, oldest first
 }
   claim every _, turn in @last_turns { turn <= @turn_count }
   claim @before_previous.size < recent_count
@@ -31,8 +35,8 @@ pub fn History.has_played(self, entry: Entry) -> Bool {
   @played_up_to.get(entry.track) is some(id) and entry.id <= id
 }
 
-// Whether no entry with this id or a later one would count as played.
-pub fn History.is_before_id(self, id: Int) -> Bool {
+// Whether every entry that would count as played, queued or not, has an id below this one.
+pub fn History.has_played_only_ids_below(self, id: Int) -> Bool {
   claim result == every entry: Entry { entry.id < id or not @has_played(entry) }
 
   prove every track, newest in @played_up_to { @has_played(Entry { id: newest, track, owner: "" }) }
@@ -44,6 +48,12 @@ pub fn History.previous_artist(self) -> Artist? { @previous.map(track => catalog
 // The last few tracks to start, oldest first.
 pub fn History.recent(self) -> List<TrackId> {
   if @previous is some(track) { @before_previous + [track] } else { [] }
+}
+
+// Adds a track to the end of `recent`, and drops the oldest if there's no room.
+fn History.push_recent(edit self, track: TrackId) {
+  @before_previous = copy @recent().last_items(recent_count - 1)
+  @previous = track
 }
 
 pub fn History.with_new_round(take self) -> History {
@@ -60,8 +70,7 @@ pub fn History.record(edit self, queued: [Entry], entry: Entry) {
   if @is_round_over(queued) { @heard.clear() }
   @heard.add(entry.track)
   if queued.map(other => other.id).max() is some(newest) { @played_up_to[entry.track] = newest }
-  @before_previous = copy @recent().last_items(recent_count - 1)
-  @previous = entry.track
+  @push_recent(entry.track)
   @turn_count += 1
   @last_turns[entry.owner] = @turn_count
   oldest = @turn_count - remembered_turns
@@ -90,10 +99,11 @@ spec fn History.is_new(self, queued: [Entry], track: TrackId) -> Bool {
   every entry in queued { entry.track != track or not @has_played(entry) }
 }
 
-// Whether this is what `before` should become when `entry` starts.
+// Whether this is what `before` should become when `entry` starts. Its numbers are README.md's, and
+// are written out on purpose, so that a slip in one of the code's constants fails the proof.
 pub spec fn History.is_after(self, before: History, queued: [Entry], entry: Entry) -> Bool {
   @previous == entry.track
-    // The last five to start are remembered.
+    // The last five to start are remembered: four earlier ones, and this.
     and @recent() == before.recent().last_items(4) + [entry.track]
     // A track stays heard for as long as any queued track isn't.
     and every track: TrackId {

@@ -56,7 +56,7 @@ pub fn Player.to_saved(self, now: MonotonicTime) -> SavedPlayer {
 
 // Whether the parts agree with each other, as they do in whatever a player has saved.
 pub fn SavedPlayer.is_consistent(self) -> Bool {
-  @history.is_before_id(@queue.next_id) and match @playback {
+  @history.has_played_only_ids_below(@queue.next_id) and match @playback {
     :stopped => true
     :playing(entry, _) | :paused(entry, _) => @queue.started_id == entry.id
   }

@@ -189,7 +189,8 @@ fn Queue.pick(edit self, id: Int) fails Refusal {
 
 fn Queue.position_of(self, id: Int) -> Size? { @entries.find_where(entry => entry.id == id) }
 
-// Why this edit has to be refused, or none if it has to be made.
+// Why this edit has to be refused, or none if it has to be made. The limit is written out on
+// purpose, so that a slip in `max_entries` fails the proof.
 pub spec fn Queue.refusal(self, change: Edit, caller: Person?) -> Refusal? {
   match change {
     :add(_, _) if caller is none => :no_name
