@@ -96,7 +96,7 @@ pub fn Jukebox.run(edit self, commands: [Command], caller: Person?, now: Monoton
     if added_id is some(id) { added.push(id) }
   }
 
-  @commit(draft)
+  @replace_player(draft)
   added
 }
 
@@ -105,10 +105,11 @@ pub fn Jukebox.catch_up(edit self, now: MonotonicTime) {
 
   var draft = @player
   draft.catch_up(now)
-  @commit(draft)
+  @replace_player(draft)
 }
 
-fn Jukebox.commit(edit self, take draft: Player) {
+// Gives a new version to each topic in which the draft differs.
+fn Jukebox.replace_player(edit self, take draft: Player) {
   var topics = List<Topic>()
   if draft.queue.entries != @player.queue.entries { topics.push(:queue) }
   if draft.playback != @player.playback { topics.push(:player) }
@@ -131,7 +132,8 @@ pub fn after_restart(
   seed: u64,
   now: MonotonicTime,
 ) -> Jukebox {
-  // Shuffle has forgotten nothing, and play goes on from the same place in the same queue.
+  // Shuffle has forgotten nothing, and play goes on from the same place in the same queue. That
+  // has the same next id, so none that anybody holds is given out again.
   claim identical(result.player.queue, before.player.queue)
   claim identical(result.player.history, before.player.history)
   claim result.player.is_shuffled == before.player.is_shuffled
@@ -142,8 +144,7 @@ pub fn after_restart(
     else => before.player.playback
   }
 
-  // The next id isn't one that anybody holds, and every topic is news to every caller.
-  claim result.player.queue.next_id >= before.player.queue.next_id
+  // Every topic is news to every caller.
   claim every topic: Topic { result.log.changed_at(topic) > before.log.version }
 
   restore(before.snapshot(saved_at).for_next_run(min_version), seed, now)

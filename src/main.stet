@@ -15,9 +15,11 @@ import ./talk
 import ./waiting { HalfClosed }
 import ./wire
 
-// These are the only ways to change the jukebox, so no request gets round their claims.
+// Only commands and the clock change the jukebox, so no request gets round those functions' claims.
 claim never uses shared_state.change except [state.run, state.catch_up]
-claim never uses shared_state.change except [state.commit]
+
+// Both do it through this one function, so with a folder, no change is shared before it's saved.
+claim never uses shared_state.change except [state.save_and_share]
 
 // Replies go through `wire.send`, since one that failed here would stop the requests behind it.
 claim never uses listener.Connection.send

@@ -1,4 +1,10 @@
-// The queue, and the edits that callers can make to it. It knows nothing of the playback clock.
+// The queue, each person's pick from it, and the edits that callers can make to those. It knows
+// nothing of the playback clock.
+//
+// Picks are kept here because one has to end when its entry leaves. So `pick` is an `Edit`, and
+// like any edit it can't touch the current track. The topics go by what a caller can see, and not
+// by the kind of command: a pick changes what shuffle plays and no row of `queue`, so its topic is
+// `shuffle`.
 import bytes { Bytes }
 import ./catalog { TrackId }
 import ./refusal { Refusal }
@@ -19,6 +25,8 @@ pub type Edit =
   | clear
   | pick(id: Int)
 
+// The entries are a plain List, because edits go by position. Each change copies it, which takes
+// microseconds at its limit.
 pub type Queue {
   pub readonly entries: List<Entry> = [],
   pub readonly next_id: Int = 1,

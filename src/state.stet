@@ -12,8 +12,7 @@ import ./player { Command }
 import ./queue { Person }
 import ./storage { Storage }
 
-// The queue is a plain List, which each change copies, because edits go by position. At its limit
-// that takes microseconds.
+// The jukebox as callers may see it. A change replaces it whole, so nobody sees half of one.
 pub shared port Shared = SharedState<Frozen<Jukebox>>
 
 // Other tasks run during a save, so this is held from `catch_up` until its time has been used.
@@ -70,14 +69,14 @@ pub fn run(commands: [Command], caller: Person?) -> List<Int> {
   claim if succeeds { last Jukebox.run returned ids and ids == result }
 
   // A list that's refused isn't saved or shared, and any other is.
-  claim before commit(_, _) { Jukebox.run never failed }
-  claim after Jukebox.run(_, _, _, _) returned _ { commit called }
+  claim before save_and_share(_, _) { Jukebox.run never failed }
+  claim after Jukebox.run(_, _, _, _) returned _ { save_and_share called }
 
   semaphore.with_permit(Lock, () => {
     now = catch_up()
     var draft = copy current().value
     added = draft.run(commands, caller, now)
-    commit(draft, now)
+    save_and_share(draft, now)
     added
   })
 }
@@ -134,13 +133,13 @@ fn catch_up() -> MonotonicTime {
   if next_due() is some(due) and due <= now {
     var draft = copy current().value
     draft.catch_up(now)
-    commit(draft, now)
+    save_and_share(draft, now)
   }
 
   now
 }
 
-fn commit(take draft: Jukebox, now: MonotonicTime) {
+fn save_and_share(take draft: Jukebox, now: MonotonicTime) {
   // With a folder, nothing is shared until all of it has been saved, in one piece.
   claim storage.save_or_exit.calls.size <= 1
   claim before share(next) {
