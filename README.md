@@ -1,21 +1,39 @@
 # Office Music Queue
 
-A TCP control server for a simulated music player that coworkers share. It has a made-up catalog of
-60 tracks, one queue, a playback clock and a fair shuffle.
+This server lets coworkers share one music player, which they control from small scripts over TCP.
+They search a catalog, add songs to one queue, and play, pause or skip. Its shuffle takes turns
+among the people who added the songs, and plays every song once before it repeats any. The player is
+simulated: it has 60 made-up tracks and a playback clock, and it makes no sound.
+
+The rules of the queue, shuffle, waits and saves are mostly proved, and the network and the disk are
+only tested. "What's proved, and what's only tested" below says just where that line falls.
+
+## Running it
+Build the server and start it:
 
     stet build
-    tmp/main --listen 127.0.0.1:6600 --data data
+    tmp/main --listen 127.0.0.1:6600
 
-`--data FOLDER` keeps the queue and the player through a restart, as "Restarts" says below. Without
-it, everything is kept in memory and nothing is written.
+That keeps everything in memory, and writes nothing. To keep the queue and the player through a
+restart, add `--data FOLDER`, which "Restarts" describes below. There's no sign-in, so listen only
+where everyone who can connect is trusted.
 
-There's no sign-in, so listen only where everyone who can connect is trusted. To try it from bash:
+Here two people share a shuffled queue on that new server. Run this in bash, in another terminal:
 
-    exec 3<>/dev/tcp/127.0.0.1/6600
-    printf '%s\n' 'name ann' 'search rain okafor' list 'add t12' 'add t56' play end wait >&3
-    head -n 12 <&3
+    exec 3<>/dev/tcp/127.0.0.1/6600  # ann's connection
+    printf '%s\n' 'name ann' 'search rain okafor' list 'add t12' 'add t2' play 'shuffle on' end >&3
+    head -n 8 <&3
 
-That prints the following, with tabs between the fields:
+    exec 4<>/dev/tcp/127.0.0.1/6600  # bob's connection
+    printf '%s\n' 'name bob' 'add t6' skip status >&4
+    head -n 11 <&4
+
+    echo 'wait queue' >&3
+    head -n 3 <&3
+
+The replies follow, with tabs between their fields. Your version numbers will differ, because they
+start from the time. First ann is greeted and finds a song. In one list, she adds that and another,
+starts the first and switches shuffle on:
 
     music-queue	1799226000000000
     ok
@@ -25,14 +43,33 @@ That prints the following, with tabs between the fields:
     added	e1
     added	e2
     ok
+
+Then bob adds a song, and skips hers. His is last in the queue, but it plays next, because ann has
+had a turn and he hasn't:
+
+    music-queue	1799226000000001
+    ok
+    added	e3
+    ok
+    ok
+    state	playing
+    current	e3	bob	t6	132	The Standups	No Blockers
+    elapsed	0
+    shuffle	on
+    version	1799226000000003
+    ok
+
+Last, ann waits for the queue to change. She's answered at once, since it has changed since she was
+greeted:
+
     changed	queue
-    changed	player
-    version	1799226000000001
+    version	1799226000000003
     ok
 
 ## The protocol
-The server greets a caller with `music-queue VERSION`. A request is a line of words, and blank lines
-are ignored. Its reply is any number of rows, and then `ok` or `error CODE: message`.
+The server greets a caller with `music-queue VERSION`. A request is a line of words, separated by
+ASCII white space, and blank lines are ignored. Its reply is any number of rows, and then `ok` or
+`error CODE: message`.
 
 Every whole line that reaches the server is run in order, even if the caller has hung up and its
 reply can't be delivered. A `bad-request` or a shutdown stops the rest, and an unfinished list is
@@ -51,7 +88,7 @@ before it uses an entry id.**
 | Command | What it does | Rows in the reply |
 |-|-|-|
 | `name NAME` | Says who you are, which `add` needs. Case is ignored, but accents count | |
-| `search [WORD...]` | Finds tracks with every word in their artist or title. Case and accents are ignored, ‘ and ’ match ', and any Unicode white space separates the words | `track TRACK SECONDS ARTIST TITLE` |
+| `search [WORD...]` | Finds tracks with every word in their artist or title. Case and accents are ignored, ‘ and ’ match ', and any Unicode white space separates the words that are sought. Rows have the catalog's spelling and order | `track TRACK SECONDS ARTIST TITLE` |
 | `queue` | Lists the queue | `entry POSITION ENTRY OWNER TRACK SECONDS ARTIST TITLE` |
 | `status` | Shows the player | `state playing\|paused\|stopped`, `current ENTRY OWNER TRACK SECONDS ARTIST TITLE` and `elapsed SECONDS` unless it's stopped, `shuffle on\|off`, `version VERSION` |
 | `add TRACK [POSITION]` | Enqueues a track, by default at the end | `added ENTRY` |
@@ -84,12 +121,18 @@ Until there has been a reply, use the first connection's greeting. A restart cou
 every topic, and without `--data` it empties the queue. Each run's versions start from the time in
 microseconds. With `--data`, they're above every earlier run's even if the date has been set back.
 
-**Shuffle** leaves the queue's order alone, and plays it in rounds. Each track plays once in a round,
-and one that's added joins the round under way. Of the tracks left in a round, those that haven't
-played since they were queued go before the repeats. The turn goes to whoever has waited longest and
-has a track that may play. Among their tracks, it avoids the artist who has just played, and looks
-ahead so as not to leave one artist's tracks together at the end, or at the start of the next round.
-Where that leaves a choice, it takes a song that wasn't among the last five to start, if there is one.
+**Shuffle** leaves the queue's order alone, and plays it in rounds. A song that's queued twice, even
+by two people, is one track to it, so when either copy starts, it has played for both. These rules
+choose the next track, and each only chooses among what the ones before it left:
+1. Each track plays once in a round, and one that's added joins the round under way.
+2. Tracks that haven't played since they were queued go before the repeats.
+3. The turn goes to whoever has waited longest and has a track that may play.
+4. Shuffle avoids the artist who has just played, if it can.
+5. If it can't, it still avoids the very track that has just played, if there's another.
+6. It looks ahead, so as not to leave one artist's tracks together at the end of the round, or at
+   the start of the next.
+7. It takes a song that wasn't among the last five to start, if there is one.
+8. Chance decides among the rest.
 
 Not hearing a song again soon matters more than a new order, so **a small queue can play in the same
 order in every round.** One person's six songs by six artists do, and so do five people's two songs
@@ -158,11 +201,25 @@ starts empty, and if it has been replaced by an older copy, the server goes on f
 ids can be given out again.
 
 ## What's proved, and what's only tested
-The proofs cover the rules that work out each answer and the player's next state. That the server
-then keeps that state, and shows it to every caller, is only tested. So is that nothing panics or
-runs forever.
+In short, it's proved that:
+- an edit does just what was asked and never interrupts the current track, and a list that fails
+  changes nothing,
+- shuffle plays no track twice in a round, gives the turn to whoever has waited longest and has a
+  track that may play, and only repeats an artist if that turn leaves no choice,
+- a wait reports each of its topics that has changed since its caller was last told of it, and
+- while saving is on, a change is saved before any caller sees it, and reads back the same.
 
-**Commands and lists.** Proved:
+The proofs cover the rules that work out each answer and the player's next state. What lies around
+those rules is only tested: reading requests, writing replies, keeping the state and showing it to
+every caller, waking waiters, and surviving a real crash. So are shuffle's look-ahead and its
+tie-breaks, callers who act at once or don't read their replies, the limits on lines, lists, names
+and silence, and shutting down. That nothing panics or runs forever is only tested too. No rule
+rests on a check at run time.
+
+The rest of this section gives the details, topic by topic.
+
+### Commands and lists
+These rules are proved:
 - A command is refused only for a missing name, entry or position, a full queue, a `play` with
   nothing to play, or a `skip` of something that isn't playing. Any other is carried out.
 - A list does exactly what its commands would do one by one, and keeps the record of what they
@@ -174,51 +231,53 @@ runs forever.
 - No edit or `pick`, or list of them, changes the current track or its clock. Only a skip cuts a
   track short.
 
-Only tested: reading requests and passing each to the right function, keeping a list's commands in
-the order that they arrived, whose name a connection goes by, that names which differ by an accent
-are different people, and writing replies.
+It's only tested that each request reaches the right function, that a list's commands stay in the
+order that they arrived, that a connection goes by the name that it gave, and that names which
+differ by an accent are different people.
 
-**Playing and shuffle.** A song that's queued twice, even by two people, is one track here. When
-either copy starts, it has played for both. Proved:
+### Playing and shuffle
+These rules are proved:
 - A `skip`, a `play` from stopped and a track's end each move the player on just once. Nothing else
   changes the current track, or the record of what has played. A track starts as the last one ends,
   however late that's noticed, and a pause holds the clock.
-- Each time the player moves on under shuffle, it doesn't choose a track that has played in this
-  round. A round only ends once every queued track has played, or at a `play` from stopped.
-- A `play` from stopped begins a round that includes every queued track, and forgets nothing else.
-- It doesn't play a repeat while a track that's left in the round hasn't played since it was queued.
+- Shuffle never chooses a track that has played in this round. A round only ends once every queued
+  track has played, or at a `play` from stopped, which begins a round that includes every queued
+  track and forgets nothing else.
+- Shuffle doesn't play a repeat while a track that's left in the round hasn't played since it was
+  queued.
 - Whoever gets the turn has waited at least as long as anyone else with a track that may play, going
   by the last 1000 turns. An artist only plays twice running if that person has no other artist's
   track that may play.
-- So shuffle plays all of a newly loaded queue before it repeats any, as long as nobody edits it.
-  What played before makes no difference to that.
-- And while shuffle plays a queue that nobody edits, no track gets two plays ahead of another,
-  counting from the start of a round. Nor does anyone get two turns, within 1000 tracks, while
-  someone who still has a track that may play gets none.
+- As long as nobody edits a newly loaded queue, shuffle plays all of it before it repeats any,
+  whatever played before.
+- While shuffle plays a queue that nobody edits, no track gets two plays ahead of another, counting
+  from the start of a round. Nor does anyone get two turns, within 1000 tracks, while someone who
+  still has a track that may play gets none.
+- The last five songs to start are remembered.
 - With shuffle off, the entry after the current one plays next, wherever they've been moved.
 
-Only tested:
-- With shuffle off, where play starts, and where it goes on once the current entry has been removed.
-- That shuffle's order is random, and that a round doesn't open with the track that closed the last
-  if the turn allows another, unless that track is the pick.
-- Looking ahead. It sees no further than the next round's first track, and its search is bounded, so
-  it may miss an order that separates every artist. As far as it sees, the tests find no better
-  order for up to seven entries, or for one person. It takes no account of picks.
-- That a song which wasn't among the last five to start wins a tie. That those five are remembered is
-  proved.
-- That the server brings the player up to the real time, both unasked and before each request.
+Shuffle's rules 5 to 8 are only tested. The look-ahead takes no account of picks, sees no further
+than the next round's first track, and has a bounded search, so it may miss an order that separates
+every artist. As far as it sees, the tests find no better order for up to seven entries, or for one
+person.
 
-**Picks.** All that's proved of shuffle above holds whoever has a pick. Also proved:
+With shuffle off, it's only tested where play starts, and where it goes on once the current entry
+has been removed. It's also only tested that the server brings the player up to the real time, both
+unasked and before each request.
+
+### Picks
+All that's proved of shuffle holds whoever has a pick. These rules are proved too:
 - Nobody has more than one pick, and a pick is always an entry of theirs that's in the queue.
 - `pick` makes that entry its owner's pick, and leaves the queue and everyone else's picks alone. A
   pick ends just when it's replaced, its entry leaves the queue, or any copy of its song starts.
 - A pick never puts its owner ahead of someone who has waited longer and has a track that may play.
-- On a person's turn, their pick plays whenever shuffle's rules allow it.
+- On a person's turn, their pick plays whenever shuffle's rules 1 to 4 allow it.
 
-Only tested: that a pick wins no tie between people who have waited equally long, what `picks` lists,
-and that a folder from before there were picks opens.
+It's only tested that a pick wins no tie between people who have waited equally long, that `picks`
+lists the right rows, and that a folder from before there were picks opens.
 
-**Waiting.** Proved:
+### Waiting
+These rules are proved:
 - Every change gives its topic a new version, and nothing else does.
 - A wait reports exactly those of its topics whose version is newer than the caller was told. It
   doesn't count a change as told unless it reports it.
@@ -229,15 +288,15 @@ and that a folder from before there were picks opens.
   since that reply. This doesn't hold for other topics.
 - A `since` from before the server's first version is accepted, and reports all its wait's topics.
 
-Only tested:
-- That a connection keeps its record of what it was told, starting from its greeting's version.
-- That a restart without `--data` begins above the last run's versions. It needn't if the date has
-  been set back.
-- That a wait sleeps until there's a change and then wakes, and that a request ends it while a blank
-  line doesn't.
-- The limits on a half-closed wait. The script in slow/ tests the 10 minutes.
+These are only tested:
+- A connection keeps its record of what it was told, starting from its greeting's version.
+- A restart without `--data` begins above the last run's versions, unless the date has been set
+  back.
+- A wait sleeps until there's a change and then wakes. A request ends it, and a blank line doesn't.
+- A half-closed wait keeps to its limits. The script in slow/ tests the 10 minutes.
 
-**Restarts, with `--data`.** Proved:
+### Restarts with `--data`
+These rules are proved:
 - While saving is on, callers only see a change once the whole new state has been saved, in one
   piece. A refused command or list is neither saved nor shown.
 - The bytes that are saved read back as an equal state, which isn't taken for damage.
@@ -248,28 +307,37 @@ Only tested:
 - A start only finds nothing saved if the file is missing. It saves nothing unless loading succeeded,
   and then saves the same player with a higher version, before it uses either.
 
-Only tested:
-- That `--data` turns saving on, and that a start carries on from the file that the last run saved.
-- That a save survives a kill or a power loss, and that one that's cut short leaves the last. Power
-  losses are simulated.
-- That callers who act during a save take turns, and lose none of each other's changes.
-- When a playing track's place is saved, and that the clock stops at a shutdown.
-- Noticing damage, keeping a second server out, and the messages and exit codes.
+These are only tested:
+- `--data` turns saving on, and a start carries on from the file that the last run saved.
+- A save survives a kill or a power loss, and one that's cut short leaves the last. The power losses
+  are simulated.
+- Callers who act during a save take turns, and lose none of each other's changes.
+- A playing track's place is saved on time, and the clock stops at a shutdown.
+- The server notices damage, keeps a second server out, and gives the right messages and exit codes.
 
-**Searching.** Proved: a search lists exactly the tracks that match every one of its words, once each
-and in the catalog's order.
+### Searching
+It's proved that a search lists exactly the tracks that match every one of its words, once each and
+in the catalog's order.
 
-Only tested: that a word matches just when it's somewhere in the track's artist or title, whatever
-the case, accents and kind of apostrophe, that a letter such as ø isn't taken for o, and where one
-word ends and the next begins.
-
-Callers who act at once or don't read their replies, the limits on lines, lists, names and silence,
-and shutting down are only tested. No rule rests on a check at run time.
+What counts as a match is only tested. The tests check that a word matches just when it's somewhere
+in the track's artist or title, whatever the case, accents and kind of apostrophe. They also check
+that a letter such as ø isn't taken for o, and where one word ends and the next begins.
 
 ## The code
-In src/, `main`, `talk`, `outbox`, `waiting`, `state` and `play_clock` deal with sockets and the real
-clock, `storage` and `data_folder` with the disk, and `request` and `reply` with the protocol's text.
-The rules use no input or output: `jukebox` runs lists and makes snapshots, `player` is the playback
-clock, `queue` has the edits, `shuffle` and `spacing` choose tracks, and `changes` keeps the versions.
-`fairness` has only proofs. saved/ is `stet accept`'s record of the saved types, and NOTES.md has the
-rules.
+The modules in src/ fall into two groups. These ones deal with the outside world:
+- `main`, `talk`, `wire` and `waiting` serve the connections, and `request` and `reply` have the
+  protocol's text.
+- `state` holds the jukebox that the connections share, and `play_clock` has the time that it goes
+  by.
+- `storage` and `data_folder` keep it on the disk. saved/ is `stet accept`'s record of its types.
+
+The others are the rules, which use no input or output:
+- `jukebox` runs lists and makes snapshots, `player` is the playback clock, `queue` has the edits
+  and the picks, `changes` keeps the versions, and `catalog` has the tracks and the search.
+- `shuffle` chooses the next track, and begins with its rules in order. Its part `history` records
+  what has played, its part `fairness` has only proofs, and `spacing` looks ahead for it.
+
+A rule's tests are beside its module. Those in src/scenes/ run the whole server on a simulated
+network, clock and disk, and the scripts in test/ run the built server. To check a change, run
+`stet prove --thorough` and then `stet test --thorough --scripts`. That leaves out the script in
+slow/, which takes ten minutes and says how to run it. NOTES.md has the rules that must always hold.
